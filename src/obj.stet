@@ -1,0 +1,88 @@
+// Reads and writes Wavefront OBJ text. A `v` line is a vertex, an `f` line is a triangle, and an
+// `l` line is a chain of crease edges. Other lines, such as normals and materials, are passed over.
+import vectors { vec3 }
+import ./mesh { Edge, Mesh, Position, Vertex, find_stray_crease }
+
+pub table Problem | message: Str {
+  bad_position    | "a vertex needs three finite numbers"
+  bad_index       | "an index doesn't name a vertex above this line"
+  not_a_triangle  | "a face needs exactly three corners, so triangulate the mesh first"
+  short_crease    | "a crease needs at least two vertices"
+  stray_crease    | "a crease has to follow the edges of triangles"
+}
+
+pub data BadLine { number: Int, problem: Problem }
+
+pub BadLine is Shown {
+  fn text(self) -> Text { "line {@number}: {@problem.message}" }
+}
+
+const byte_order_mark: [u8; 3] = [0xef, 0xbb, 0xbf]
+
+pub fn parse(text: [u8]) -> Mesh {
+  var parsed = Mesh { positions: [], triangles: [] }
+  var number = 0, crease_lines = List<Int>()
+  for line in (text.strip_prefix(byte_order_mark) else text).split('\n') {
+    number += 1
+    (statement, _) = line.cut('#')
+    add_statement(edit parsed, statement.words().list()) catch problem {
+      fail BadLine { number, problem }
+    }
+
+    crease_lines.grow_to(parsed.creases.size, number)
+  }
+
+  if find_stray_crease(parsed.triangles, parsed.creases) is some(stray) {
+    fail BadLine { number: crease_lines[stray], problem: :stray_crease }
+  }
+
+  parsed
+}
+
+fn add_statement(edit parsed: Mesh, words: [[u8]]) {
+  keyword = words.first() else return
+  vertex_count = parsed.positions.size
+  if keyword == "v" {
+    parsed.positions.push(parse_position(words[1..]) else fail Problem.bad_position)
+  } else if keyword == "f" {
+    [a, b, c] = parse_vertices(words[1..], vertex_count) else fail Problem.not_a_triangle
+    parsed.triangles.push([a, b, c])
+  } else if keyword == "l" {
+    chain = parse_vertices(words[1..], vertex_count)
+    if chain.size < 2 { fail Problem.short_crease }
+    for i in 1..chain.size { parsed.creases.push(Edge(chain[i - 1], chain[i])) }
+  }
+}
+
+// A weight or a color may follow the coordinates.
+fn parse_position(words: [[u8]]) -> Position? {
+  [x, y, z, ..] = words else return none
+  vec3(try parse_coordinate(x), try parse_coordinate(y), try parse_coordinate(z))
+}
+
+fn parse_coordinate(word: [u8]) -> F64? {
+  number = try word.to_float()
+  if number.is_finite() { number } else { none }
+}
+
+fn parse_vertices(words: [[u8]], vertex_count: Size) -> List<Vertex> {
+  words.map(word => parse_vertex(word, vertex_count) else fail Problem.bad_index)
+}
+
+// Reads the 7 of "7/2/5". Indexes count from 1, and negative ones count back from the last vertex.
+fn parse_vertex(word: [u8], vertex_count: Size) -> Vertex? {
+  claim if result is some(vertex) { vertex < vertex_count }
+
+  index = try word.cut('/').0.to_int()
+  if index > vertex_count { return none }
+  Vertex.of(if index < 0 { vertex_count + index } else { index - 1 })
+}
+
+// Each coordinate gets as many digits as it takes to read back the same.
+pub fn write(written: Mesh) -> Text {
+  var text = ""
+  for position in written.positions { text.add("v {position.x} {position.y} {position.z}\n") }
+  for [a, b, c] in written.triangles { text.add("f {Int(a) + 1} {Int(b) + 1} {Int(c) + 1}\n") }
+  for crease in written.creases { text.add("l {Int(crease.low) + 1} {Int(crease.high) + 1}\n") }
+  text
+}

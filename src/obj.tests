@@ -1,0 +1,34 @@
+const square = "v 0 0 0\nv 1 0 0\nv 1 1 0.25\nv 0 1 -3\nf 1 2 3\nf 3 4 1\nl 1 3\n"
+
+test "a mesh is written as it was read" {
+  parsed = parse(square)
+  expect parsed.positions[2] == vec3(1.0, 1.0, 0.25)
+  expect parsed.triangles == [[0, 1, 2], [2, 3, 0]]
+  expect parsed.creases == [Edge(0, 2)]
+  expect write(parsed) == square
+}
+
+test "what other programs write is understood" {
+  text = concat([
+    byte_order_mark[..],
+    "v 0 0 0 1\r\n# a comment\r\n\r\no door\r\n v\t1e0 0 0\r\nv 0 +1 0 # top\r\nvn 0 0 1\r\n",
+    "l 3 2 1\r\ns off\r\nf 1/1/1 2//1 -1",
+  ])
+
+  expect write(parse(text)) == "v 0 0 0\nv 1 0 0\nv 0 1 0\nf 1 2 3\nl 2 3\nl 1 2\n"
+}
+
+fn problem_with(line: Str) -> Problem? {
+  _ = parse("{square}{line}\nv 5 5 5\n") catch bad {
+    expect bad.number == 8
+    return bad.problem
+  }
+
+  none
+}
+
+expect problem_with(each("v 1 2", "v 1 2 x", "v nan 0 0", "v 0 1e999 0")) == :bad_position
+expect problem_with(each("f 0 1 2", "f 1 2 5", "f 1 2 -5", "f 1 2 x", "l 1 9")) == :bad_index
+expect problem_with(each("f", "f 1 2", "f 1 2 3 4")) == :not_a_triangle
+expect problem_with("l 1") == :short_crease
+expect problem_with(each("l 2 4", "l 1 1", "l 1 2 4")) == :stray_crease
