@@ -1,0 +1,119 @@
+// Turns one piece of a mesh into rounded offsets, and recovers its shape from them.
+//
+// A member's offset is its position less the average of its neighbors' positions. Of all the shapes
+// that pass through the anchors, the decoder finds the one whose offsets are closest to the stored
+// ones, by least squares with each member weighted by its number of neighbors. An anchor's own
+// offset counts too, which keeps the surface from puckering there.
+//
+// Solving that directly would square the Laplacian's condition number. So the shape is first solved
+// without anchors, and then each anchor adds the gentlest bend that moves it into place while the
+// earlier ones stay put. After each anchor, the encoder has just what the decoder will have.
+import arrays
+import parallel
+import ./fixed_point { shifted }
+import ./grid { Coordinate, Point }
+import ./laplacian { Laplacian }
+import ./pieces { Member, Piece }
+import ./solver { Solver, Unstable }
+
+// Offsets are rounded to multiples of 2^step grid units. An average is a fraction, so the finest
+// step, which loses nothing for a vertex with under 4,096 neighbors, is less than a unit.
+pub const finest_step = -12
+pub const coarsest_step = 13
+pub type Step = Int where finest_step <= it <= coarsest_step
+
+pub type StepCount = Int where -(1 << 60) <= it <= 1 << 60
+pub type Offset = [StepCount; 3]
+
+pub data Offsets {
+  step: Step,
+  rounded: List<Offset>,
+  first_anchor: Point?,  // Where member 0 is, if the piece is loose.
+}
+
+// What follows from a piece's links alone.
+pub type Frame { piece: read Piece, degrees: List<Int>, solver: Solver }
+
+pub fn Frame.new(piece: Piece) -> Frame {
+  var ground = List.filled(piece.vertices.size, u32(0))
+  for link in piece.border { ground[link.member] += 1 }
+  degrees = List.filled_by(ground.size, member => piece.links[member].size + ground[member])
+  if piece.is_loose() { ground[0] = 1 }
+  Frame { piece, degrees, solver: Solver(Laplacian(piece.links, ground)) }
+}
+
+// `originals` has a point for each vertex of the whole mesh. With no neighbors, a vertex's offset
+// is zero.
+pub fn Frame.round_offsets(self, originals: [Point], step: Step) -> Offsets {
+  vertices = @piece.vertices
+  var totals = List.filled(vertices.size, [i128(0); 3])
+  for member, links in @piece.links {
+    for other in links {
+      add_difference(edit totals[member], originals[vertices[member]], originals[vertices[other]])
+    }
+  }
+
+  for link in @piece.border {
+    add_difference(
+      edit totals[link.member],
+      originals[vertices[link.member]],
+      originals[link.vertex],
+    )
+  }
+
+  rounded = List.filled_by(totals.size, member => {
+    arrays.map(totals[member], total => count_steps(total, max(@degrees[member], 1), step))
+  })
+
+  first_anchor = if @piece.is_loose() { originals[vertices[0]] } else { none }
+  Offsets { step, rounded, first_anchor }
+}
+
+fn add_difference(edit total: [i128; 3], own: Point, neighbor: Point) {
+  for axis in 0..3 { total[axis] += own[axis] - neighbor[axis] }
+}
+
+// Returns the whole number of steps that's nearest to total / degree.
+fn count_steps(total: i128, degree: Int, step: Step) -> StepCount {
+  divisor = shifted(degree, step - finest_step)
+  StepCount((2 * shifted(total, -finest_step) + divisor).floor_div(2 * divisor))
+}
+
+// A piece as the decoder has it, with a point for each member.
+pub type Shape { pub readonly points: List<Point> }
+
+// Returns the shape that has these offsets. `placed` has a point for each vertex of the whole mesh,
+// of which only the piece's border is read.
+pub fn Frame.recover(self, offsets: Offsets, placed: [Point]) -> Shape {
+  axes = parallel.filled_by(3, axis => @recover_axis(offsets, placed, axis))
+  Shape { points: List.filled_by(@degrees.size, at => [axes[0][at], axes[1][at], axes[2][at]]) }
+}
+
+fn Frame.recover_axis(self, offsets: Offsets, placed: [Point], axis: Int) -> List<Coordinate> {
+  var load = List.filled_by(@degrees.size, member => {
+    shifted(i128(offsets.rounded[member][axis]) * @degrees[member], offsets.step)
+  })
+
+  for link in @piece.border { load[link.member] += placed[link.vertex][axis] }
+  @balance(edit load)
+
+  solved = @solver.solve(load)
+  origin = if offsets.first_anchor is some(point) { i128(point[axis]) - solved[0] } else { 0 }
+  solved.map(x => Coordinate.of(origin + x) else fail Unstable {})
+}
+
+// A loose piece's true loads add up to zero, but rounded ones don't. This spreads the excess over
+// all of its members, or it would all pull on the first anchor and raise a spike there.
+fn Frame.balance(self, edit load: [i128]) {
+  total_degree = @degrees.sum()
+  if not @piece.is_loose() or total_degree == 0 { return }
+
+  excess = load.sum()
+  (share, remainder) = (excess.floor_div(total_degree), Int(excess.floor_mod(total_degree)))
+  var carry = 0
+  for member, degree in @degrees {
+    carry += remainder * degree
+    load[member] -= share * degree + carry / total_degree
+    carry %= total_degree
+  }
+}
