@@ -80,7 +80,7 @@ fn count_steps(total: i128, degree: Int, step: Step) -> StepCount {
 }
 
 // A piece as the decoder has it, with a point for each member.
-pub type Shape { pub readonly points: List<Point> }
+pub type Shape { pub readonly points: List<Point>, bends: List<Bend> = [] }
 
 // Returns the shape that has these offsets. `placed` has a point for each vertex of the whole mesh,
 // of which only the piece's border is read.
@@ -116,4 +116,59 @@ fn Frame.balance(self, edit load: [i128]) {
     load[member] -= share * degree + carry / total_degree
     carry %= total_degree
   }
+}
+
+pub data Anchor { member: Member, point: Point }
+
+// Returns how each member moves when one is pulled, if the offsets are to change as little as they
+// can. It's to no particular scale, and only the border or the first anchor holds the piece.
+pub fn Frame.response(self, pulled: Member) -> List<Int> {
+  var load = List.filled(@degrees.size, i128(0))
+  load[pulled] = 1
+  offset_changes = @solver.estimate(load).values
+  for member, change in offset_changes { load[member] = i128(change) * @degrees[member] }
+  @balance(edit load)
+
+  moves = @solver.estimate(load).values
+  origin = if @piece.is_loose() { moves[0] } else { 0 }
+  moves.map(distance => distance - origin)
+}
+
+// How far each member moves when an anchor's member moves by 2^share_bits. An i32 has room for 16
+// times that. A bend that needs more is a lever, which would do more harm than good.
+data Bend { member: Member, shares: List<i32> }
+
+const share_bits = 27
+
+// Bends the shape so that it passes through one more anchor. `response` is for the anchor's member.
+pub fn Shape.pin(edit self, anchor: Anchor, take response: List<Int>) {
+  bend = Bend.new(anchor.member, response, @bends)
+  from = @points[anchor.member]
+  for member, edit point in @points {
+    for axis in 0..3 {
+      moved = point[axis] + share_of(anchor.point[axis] - from[axis], bend.shares[member])
+      point[axis] = Coordinate.of(moved) else fail Unstable {}
+    }
+  }
+
+  @bends.push(bend)
+}
+
+// Takes enough of each earlier bend out of the response to leave that bend's anchor where it is.
+fn Bend.new(member: Member, take response: List<Int>, earlier: [Bend]) -> Bend {
+  for bend in earlier {
+    slip = response[bend.member]
+    for at, edit value in response {
+      value = Int.of(value - share_of(slip, bend.shares[at])) else fail Unstable {}
+    }
+  }
+
+  travel = response[member]
+  if travel <= 0 { fail Unstable {} }
+  shares = response.map(value => i32.of(shifted(value, share_bits) / travel) else fail Unstable {})
+  Bend { member, shares }
+}
+
+inline fn share_of(distance: Int, share: i32) -> i128 {
+  shifted(i128(distance) * share, -share_bits)
 }

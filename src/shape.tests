@@ -26,3 +26,85 @@ test "offsets that lead off the grid are refused" {
   offsets = Offsets { step: each(-8, coarsest_step), rounded, first_anchor: [0, 0, 0] }
   expect Frame(triangle[0]).recover(offsets, []) fails Unstable {}
 }
+
+// Solves a square system, whose right side is its last column, by Gauss-Jordan elimination.
+fn eliminate(take rows: List<List<F64>>) -> List<F64> {
+  size = rows.size
+  for pivot in 0..size {
+    for row in 0..size {
+      if row == pivot { continue }
+      factor = rows[row][pivot] / rows[pivot][pivot]
+      for column in 0..=size { rows[row][column] -= factor * rows[pivot][column] }
+    }
+  }
+
+  List.filled_by(size, row => rows[row][size] / rows[row][row])
+}
+
+// The textbook decoder, for heights alone: the normal equations, in floats and as a dense matrix.
+fn least_squares(piece: Piece, offsets: Offsets, anchors: [Anchor], placed: [Point]) -> List<F64> {
+  size = piece.vertices.size
+  var normal = List.filled(size, List.filled(size + 1, 0.0))
+  for member, links in piece.links {
+    border = piece.border.filter(link => link.member == member)
+    degree = F64(links.size + border.size)
+    var equation = List.filled(size + 1, 0.0)
+    equation[member] = 1.0
+    for other in links { equation[other] = -1.0 / degree }
+    equation[size] = F64(offsets.rounded[member][2]).ldexp(offsets.step)
+    for link in border { equation[size] += F64(placed[link.vertex][2]) / degree }
+
+    for row in 0..size {
+      for column in 0..=size {
+        normal[row][column] += degree * equation[row] * equation[column]
+      }
+    }
+  }
+
+  for anchor in anchors {
+    edit row = normal[anchor.member]
+    row.fill(0.0)
+    row[anchor.member] = 1.0
+    row[size] = F64(anchor.point[2])
+  }
+
+  eliminate(normal)
+}
+
+test "anchors are met exactly, by the shape that least squares gives" {
+  seed = each(1..=4)
+  dome = each(uneven_dome(5, seed), creased_dome(8, seed))
+  originals = points_of(dome, 0.1)
+  piece = pieces_of(dome).last() else panic("a dome has a surface")
+  frame = Frame(piece)
+  offsets = frame.round_offsets(originals, coarsest_step)
+
+  var recovered = frame.recover(offsets, originals), anchors = List<Anchor>()
+  if offsets.first_anchor is some(point) { anchors.push(Anchor { member: 0, point }) }
+  for member in [Member(35), 12, 13, 27, 4] {
+    anchor = Anchor { member, point: originals[piece.vertices[member]] }
+    recovered.pin(anchor, frame.response(member))
+    anchors.push(anchor)
+    for held in anchors { expect recovered.points[held.member] == held.point }
+
+    // The step is 8,192 units, and each bend is rounded to a whole one.
+    for at, height in least_squares(piece, offsets, anchors, originals) {
+      expect (F64(recovered.points[at][2]) - height).abs() < 4.0
+    }
+  }
+}
+
+test "a member can't be anchored twice" {
+  dome = uneven_dome(3)
+  originals = points_of(dome, 0.1)
+  piece = pieces_of(dome)[0]
+  frame = Frame(piece)
+  var recovered = frame.recover(frame.round_offsets(originals, 8), originals)
+  recovered.pin(Anchor { member: 9, point: [1, 2, 3] }, frame.response(9))
+
+  member = each(Member(0), Member(9))
+  expect recovered.pin(
+    Anchor { member, point: [4, 5, 6] },
+    frame.response(member),
+  ) fails Unstable {}
+}
