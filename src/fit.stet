@@ -1,0 +1,125 @@
+// The encoder's choices for one piece: how finely to round its offsets, and where to anchor it.
+import ./grid { Point, Radius, exact_squared_distance, squared_distance }
+import ./pieces { Member, Piece }
+import ./shape { Anchor, Frame, Offsets, Shape, Step, coarsest_step, finest_step }
+import ./solver { Unstable }
+
+// The step is at most this fraction of the tolerance, so that rounding leaves no visible ripples.
+const steps_per_radius = 8
+
+// The step is also fine enough that a surface wanders at most this many tolerances before it's
+// anchored. That keeps its anchors to a few dozen, however many vertices it has.
+const max_wander = 12
+
+// This is part of the format, since the decoder keeps a list as long as the piece for each anchor.
+// A piece that would need more gets a finer step.
+pub const max_anchors = 127
+
+pub data CodedPiece { offsets: Offsets, anchors: List<Anchor> }
+
+// A piece's code, and the points that it decodes to.
+pub data Fit { coded: CodedPiece, points: List<Point> }
+
+// `originals` and `placed` have a point for each vertex of the mesh, as it was and as it decodes.
+pub fn fit_piece(piece: Piece, originals: [Point], placed: [Point], radius: Radius) -> Fit {
+  // A crease is rounded finely enough to need no new anchors, and to leave half of the tolerance to
+  // the surfaces that hang from it. So the mesh's greatest error, while it's too great, is always
+  // on a surface, and no anchor affects any piece but its own.
+  (goal, wander) = match piece.role {
+    :junction | :crease => (radius / 2, radius / 2)
+    :surface => (Int(radius), radius * max_wander)
+  }
+
+  frame = Frame(piece)
+  targets = piece.vertices.map(vertex => originals[vertex])
+  var step = Step(min((radius / steps_per_radius).bit_width() - 1, coarsest_step))
+  loop {
+    offsets = frame.round_offsets(originals, step)
+
+    // What's unstable with this step may not be with half of it.
+    halvings = {
+      var recovered = frame.recover(offsets, placed)
+      error = greatest_squared_error(targets, recovered.points)
+      if error <= i128(wander) * wander {
+        anchors = add_anchors(frame, edit recovered, targets, goal)
+        return Fit { coded: CodedPiece { offsets, anchors }, points: recovered.points }
+      }
+
+      halvings_needed(error, wander)
+    } catch Unstable {} {
+      1
+    }
+
+    if step == finest_step { fail Unstable {} }
+    step = max(step - halvings, finest_step)
+  }
+}
+
+// Error is roughly proportional to the step, so this guesses how often to halve it. It guesses low.
+fn halvings_needed(squared_error: i128, limit: Int) -> Int {
+  var halvings = 1
+  while squared_error >> (2 * halvings + 2) > i128(limit) * limit { halvings += 1 }
+  halvings
+}
+
+fn greatest_squared_error(targets: [Point], points: [Point]) -> i128 {
+  worst = worst_member(targets, points)
+  squared_distance(targets[worst], points[worst])
+}
+
+// Anchors one member at a time, and measures again after each, until all are within `goal`.
+fn add_anchors(
+  frame: Frame,
+  edit recovered: Shape,
+  targets: [Point],
+  goal: Radius,
+) -> List<Anchor> {
+  claim before Shape.pin(current, anchor, _) {
+    is_worst(anchor.member, targets, current.points) and anchor.point == targets[anchor.member]
+  }
+
+  // No anchor is spent on a member that was close enough, and no member is left too far out.
+  claim before Shape.pin(current, anchor, _) {
+    exact_squared_distance(anchor.point, current.points[anchor.member]) > goal * goal
+  }
+
+  claim if succeeds {
+    every member, target in targets {
+      exact_squared_distance(target, recovered.points[member]) <= goal * goal
+    }
+  }
+
+  var anchors = List<Anchor>()
+  loop {
+    worst = worst_member(targets, recovered.points)
+    if squared_distance(targets[worst], recovered.points[worst]) <= i128(goal) * goal { break }
+    if anchors.size == max_anchors { fail Unstable {} }
+
+    anchor = Anchor { member: Member(worst), point: targets[worst] }
+    recovered.pin(anchor, frame.response(anchor.member))
+    anchors.push(anchor)
+  }
+
+  anchors
+}
+
+// A tie goes to the earliest member.
+fn worst_member(targets: [Point], points: [Point]) -> Size {
+  require targets.size == points.size, targets.size > 0
+  claim is_worst(result, targets, points)
+
+  var worst: Size = 0, greatest = squared_distance(targets[0], points[0])
+  for member, target in targets {
+    error = squared_distance(target, points[member])
+    if error > greatest { (worst, greatest) = (member, error) }
+  }
+
+  worst
+}
+
+spec fn is_worst(member: Int, targets: [Point], points: [Point]) -> Bool {
+  0 <= member < targets.size and points.size == targets.size and every other, target in targets {
+    exact_squared_distance(target, points[other])
+      <= exact_squared_distance(targets[member], points[member])
+  }
+}

@@ -1,0 +1,53 @@
+// Codes the points of a whole mesh. Pieces that have the same role don't border on each other, so
+// they're worked on side by side.
+import parallel
+import ./fit { CodedPiece, fit_piece }
+import ./grid { Point, Radius }
+import ./pieces { Piece }
+import ./shape { Frame }
+
+// How many anchors' responses the decoder works out side by side, and so holds in memory.
+const responses_at_once = 8
+
+// Returns a code for each piece, from which every point decodes to within `radius` of its original.
+pub fn encode(all_pieces: [Piece], originals: [Point], radius: Radius) -> List<CodedPiece> {
+  var coded = List<CodedPiece>(), placed = unplaced(originals.size)
+  for stage in all_pieces.chunks_by(piece => piece.role) {
+    fits = parallel.map(stage, piece => fit_piece(piece, originals, placed, radius))
+    for at, fitted in take fits {
+      place(stage[at], fitted.points, edit placed)
+      coded.push(fitted.coded)
+    }
+  }
+
+  coded
+}
+
+pub fn decode(all_pieces: [Piece], coded: [CodedPiece]) -> List<Point> {
+  var placed = unplaced(all_pieces.sum(piece => piece.vertices.size)), done = 0
+  for stage in all_pieces.chunks_by(piece => piece.role) {
+    decoded =
+      parallel.filled_by(stage.size, at => decode_piece(stage[at], coded[done + at], placed))
+    for at, points in decoded { place(stage[at], points, edit placed) }
+    done += stage.size
+  }
+
+  placed
+}
+
+fn decode_piece(piece: Piece, coded: CodedPiece, placed: [Point]) -> List<Point> {
+  frame = Frame(piece)
+  var recovered = frame.recover(coded.offsets, placed)
+  for anchors in coded.anchors.chunks(responses_at_once) {
+    responses = parallel.map(anchors, anchor => frame.response(anchor.member))
+    for at, response in take responses { recovered.pin(anchors[at], response) }
+  }
+
+  recovered.points
+}
+
+fn unplaced(count: Size) -> List<Point> { List.filled(count, [0, 0, 0]) }
+
+fn place(piece: Piece, points: [Point], edit placed: [Point]) {
+  for member, vertex in piece.vertices { placed[vertex] = points[member] }
+}

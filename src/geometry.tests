@@ -1,0 +1,43 @@
+import ./fixtures { creased_dome, pieces_of, points_of, uneven_dome }
+import ./grid { squared_distance }
+
+// This is the radius at which the step is coarsest, so even small meshes need anchors.
+const radius = 16_384
+
+test "decoding after each anchor shows that the next went to the mesh's greatest error" {
+  dome = each(uneven_dome(30), creased_dome(40))
+  (all_pieces, originals) = (pieces_of(dome), points_of(dome, 0.1))
+  coded = encode(all_pieces, originals, radius)
+  expect coded.sum(piece => piece.anchors.size) >= 3
+
+  var so_far = coded.map(piece => CodedPiece { offsets: piece.offsets, anchors: [] })
+  loop {
+    decoded = decode(all_pieces, so_far)
+    errors = List.filled_by(decoded.size, at => squared_distance(decoded[at], originals[at]))
+    worst = errors.find_max_by(error => error) else panic("the dome has vertices")
+    if errors[worst] <= radius * radius { break }
+
+    at = all_pieces.find_where(piece => piece.vertices.has(u32(worst))) else panic("it's in one")
+    anchor = coded[at].anchors[so_far[at].anchors.size]
+    expect all_pieces[at].vertices[anchor.member] == worst
+    expect anchor.point == originals[worst]
+    so_far[at].anchors.push(anchor)
+  }
+
+  expect so_far == coded
+}
+
+test "denting one side of a crease changes nothing on the crease or beyond it" {
+  dome = creased_dome(24)
+  (all_pieces, originals) = (pieces_of(dome), points_of(dome, 0.1))
+  (dented_side, rest) = each(((0, 12), (12, 25)), ((13, 25), (0, 13)))
+  var dented = copy originals
+  for vertex in 25 * dented_side.0..25 * dented_side.1 {
+    dented[vertex][2] -= 70_001 * (vertex % 7)
+  }
+
+  before = decode(all_pieces, encode(all_pieces, originals, radius))
+  after = decode(all_pieces, encode(all_pieces, dented, radius))
+  expect before != after
+  expect before[25 * rest.0..25 * rest.1] == after[25 * rest.0..25 * rest.1]
+}
