@@ -1,30 +1,67 @@
 // The command line, and all of the program's input and output.
 import cli
+import error
 import io
 import system
+import ./codec
+import ./grid { Tolerance }
 import ./obj
+import ./report
 import ./sample
 
 // Compresses a triangle mesh so that its reflections stay smooth.
 type Command =
-  | sample(Sample)  // write a car's fender, in millimeters, as an OBJ mesh
+  | encode(mesh: cli.File, Encode)   // compress an OBJ mesh into a panel file
+  | decode(panel: cli.File, Decode)  // turn a panel file back into an OBJ mesh
+  | sample(Sample)                   // write a car's fender, in millimeters, as an OBJ mesh
+
+data Encode {
+  out: cli.File,         // the panel file to write
+  tolerance: Tolerance,  // how far a vertex may move, in the mesh's own units
+}
+
+data Decode {
+  out: cli.File,  // the OBJ file to write
+}
 
 data Sample {
   out: cli.File,    // the OBJ file to write
   rows: Rows = 80,  // how many rows of triangles it has
 }
 
-// The fender's vertices have to be countable in 32 bits.
-type Rows = Int where 1 <= it <= 46_000
+// The fender's triangles have to be countable in 32 bits.
+type Rows = Int where 1 <= it < 1 << 15
 
 Command is cli.Cli
+Encode is cli.Cli { out as "-o --out", tolerance as "-t --tolerance DISTANCE" }
+Decode is cli.Cli { out as "-o --out" }
 Sample is cli.Cli { out as "-o --out" }
 
-fn save(path: Path, contents: [u8]) { io.save_or_print(path, add => add(contents)) }
+fn encode(input: Path, out: Path, tolerance: Tolerance) {
+  keep_apart(input, out)
+  text = io.read(input)
+  original = obj.parse(text)
+  if original.triangles.is_empty() { fail error.other("the input has no OBJ triangles") }
+
+  encoded = codec.encode(original, tolerance)
+  io.save(out, encoded.bytes)
+  io.write_stdout(report.describe(original, text.size, encoded))
+}
+
+fn decode(input: Path, out: Path) {
+  keep_apart(input, out)
+  io.save(out, obj.write(codec.decode(io.read(input))))
+}
+
+fn keep_apart(kept: Path, out: Path) {
+  if io.is_same_file(kept, out) { fail error.other("an output would overwrite {kept}") }
+}
 
 fn run(command: Command) {
   match command {
-    :sample(options) => save(options.out.path(), obj.write(sample.fender(options.rows)))
+    :encode(input, options) => encode(input.path(), options.out.path(), options.tolerance)
+    :decode(input, options) => decode(input.path(), options.out.path())
+    :sample(options) => io.save(options.out.path(), obj.write(sample.fender(options.rows)))
   }
 }
 

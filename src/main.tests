@@ -1,5 +1,8 @@
 // These tests run the real main on a simulated machine.
-import server/scenarios { CommandResult, read_file, run_command }
+import server/scenarios {
+  CommandResult, check_all_or_nothing, read_file, read_file_bytes, run_command, write_file,
+}
+import ./mesh
 
 // Runs a test's commands on a machine that has a small fender in fender.obj.
 fn with_fender(scene: fn()) {
@@ -11,7 +14,65 @@ fn with_fender(scene: fn()) {
 
 test "the sample is a mesh with a crease along it" with scenarios {
   with_fender(() => {
-    fender = obj.parse(read_file("fender.obj") else panic("it wasn't written"))
+    fender = read_mesh("fender.obj")
     expect (fender.positions.size, fender.triangles.size, fender.creases.size) == (231, 400, 20)
+  })
+}
+
+fn read_mesh(name: Str) -> mesh.Mesh { obj.parse(read_file(name) else panic("it wasn't written")) }
+
+test "a mesh is encoded to a small file, and decoded again" with scenarios {
+  with_fender(() => {
+    encoded = run_command("encode fender.obj -t 0.5 -o fender.sbp")
+    expect encoded.stdout.starts_with("231 vertices, 400 triangles, 20 crease edges\n")
+    expect read_file_bytes("fender.sbp") is some(bytes) and bytes.size < 1000
+    expect run_command("decode fender.sbp -o back.obj") == CommandResult {}
+
+    (original, back) = (read_mesh("fender.obj"), read_mesh("back.obj"))
+    expect back.triangles == original.triangles and back.creases == original.creases
+    for at, position in original.positions {
+      expect (back.positions[at] - position).length() <= 0.5
+    }
+  })
+}
+
+fn expect_refusal(arguments: Str, message: Str) {
+  expect run_command(arguments) == CommandResult { exit_code: 1, stderr: "panel: {message}\n" }
+}
+
+test "bad input is refused, and nothing is written" with scenarios {
+  with_fender(() => {
+    write_file("bad.obj", "v 0 0 0\nv 1 2\n")
+    write_file("cut.sbp", "SBP1")
+    expect_refusal("encode none.obj -t 1 -o out", "\"none.obj\": no such file or folder")
+    expect_refusal("encode bad.obj -t 1 -o out", "line 2: a vertex needs three finite numbers")
+    expect_refusal("encode cut.sbp -t 1 -o out", "the input has no OBJ triangles")
+    expect_refusal(
+      "encode fender.obj -t 1e-12 -o out",
+      "vertex 1 has a coordinate over a billion times the tolerance",
+    )
+    expect_refusal("decode fender.obj -o out", "the input isn't a panel file")
+    expect_refusal("decode cut.sbp -o out", "the panel file is damaged")
+    for option in ["", "-t 0", "-t -1", "-t nan", "-t 1e31"] {
+      expect run_command("encode fender.obj -o out {option}").exit_code == 2
+    }
+
+    expect read_file_bytes("out") is none
+  })
+}
+
+test "an input is never overwritten" with scenarios {
+  with_fender(() => {
+    expect_refusal("encode fender.obj -t 1 -o ./fender.obj", "an output would overwrite fender.obj")
+    expect_refusal("decode fender.obj -o fender.obj", "an output would overwrite fender.obj")
+    expect read_mesh("fender.obj").triangles.size == 400
+  })
+}
+
+test "whatever fails, the output is the old file or the new one" with scenarios {
+  with_fender(() => {
+    write_file("one.obj", "v 0 0 0\nv 1 0 0\nv 0 1 0\nf 1 2 3\n")
+    write_file("one.sbp", "old")
+    check_all_or_nothing("encode one.obj -t 0.1 -o one.sbp")
   })
 }
