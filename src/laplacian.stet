@@ -3,42 +3,45 @@
 
 data Link { to: u32, weight: u32 }
 
-// A node's links are `links[start..end]`, and its diagonal is their weights plus its ground.
-data Node { start: Size, end: Size, ground: u32, diagonal: u32 }
+// A node's links to earlier nodes are `links[start..middle]`, and the rest run on to `end`. Its
+// diagonal is their weights plus its ground.
+data Node { start: Size, middle: Size, end: Size, ground: u32, diagonal: u32 }
 
-pub type Laplacian { nodes: List<Node> = [], links: List<Link> = [] }
+data Spring { low: u32, high: u32, weight: u32 }
+
+// `springs` has each link once, where `links` has it at both ends. A loop over it does half the
+// work, and has no inner loop whose end the processor would mispredict.
+pub type Laplacian { nodes: List<Node> = [], links: List<Link> = [], springs: List<Spring> = [] }
 
 // Each link has to be listed at both of its ends, and some node has to have ground.
 pub fn Laplacian.new(neighbors: [List<u32>], ground: [u32]) -> Laplacian {
   var matrix = Laplacian {}
   for node, others in neighbors {
-    matrix.add_node(others.map(to => Link { to, weight: 1 }), ground[node])
+    matrix.add_node(others.sorted().map(to => Link { to, weight: 1 }), ground[node])
   }
 
   matrix
 }
 
+// The links have to be in order.
 fn Laplacian.add_node(edit self, links: [Link], ground: u32) {
-  start = @links.size
+  (row, start) = (u32(@nodes.size), @links.size)
+  earlier = links[..links.partition_point(link => link.to < row)]
+  for link in earlier {
+    @springs.push(Spring { low: link.to, high: row, weight: link.weight })
+  }
+
   @links.extend(links)
   diagonal = u32(ground + links.sum(link => link.weight))
-  @nodes.push(Node { start, end: @links.size, ground, diagonal })
+  middle = start + earlier.size
+  @nodes.push(Node { start, middle, end: @links.size, ground, diagonal })
 }
 
 pub fn Laplacian.size(self) -> Size { @nodes.size }
 
 pub fn Laplacian.trace(self) -> Int { @nodes.sum(node => Int(node.diagonal)) }
 
-// Subtracting before multiplying keeps the terms small where x is large but smooth.
-pub inline fn Laplacian.row_times(self, row: Int, x: [Int]) -> Int {
-  node = @nodes[row]
-  own = x[row]
-  var total = own * node.ground
-  for link in @links[node.start..node.end] { total += (own - x[link.to]) * link.weight }
-  total
-}
-
-// This is slower than `row_times`, but has room for any x.
+// Returns one row of the product with x. This is slow, but has room for any x.
 pub fn Laplacian.wide_row_times(self, row: Int, x: [Int]) -> i128 {
   node = @nodes[row]
   own = i128(x[row])
@@ -47,9 +50,57 @@ pub fn Laplacian.wide_row_times(self, row: Int, x: [Int]) -> i128 {
   total
 }
 
-// A Gauss-Seidel step, which moves one node to where its own row is satisfied.
-pub inline fn Laplacian.relax(self, row: Int, load: [Int], edit x: [Int]) {
-  x[row] += (load[row] - @row_times(row, x)) / @nodes[row].diagonal
+// Turns a load into its residual. Here and below, subtracting before multiplying keeps the terms
+// small where x is large but smooth.
+pub fn Laplacian.subtract_product(self, x: [Int], edit load: [Int]) {
+  for row, node in @nodes { load[row] -= x[row] * node.ground }
+  for spring in @springs {
+    force = (x[spring.high] - x[spring.low]) * spring.weight
+    load[spring.low] += force
+    load[spring.high] -= force
+  }
+}
+
+// Returns the dot product of x with its own product.
+pub fn Laplacian.energy(self, x: [Int]) -> i128 {
+  var total = i128(0)
+  for row, node in @nodes { total += i128(x[row]) * Int(x[row] * node.ground) }
+  for spring in @springs {
+    stretch = x[spring.high] - x[spring.low]
+    force = stretch * spring.weight
+    total += i128(stretch) * force
+  }
+
+  total
+}
+
+// A Gauss-Seidel sweep moves each node in turn to where its own row is satisfied. This one starts
+// from zero, whatever x holds, so each node is only pulled by earlier ones. What's then left over
+// is the pull of the later ones, and the total of that for each group is returned.
+pub fn Laplacian.sweep_forward(self, load: [Int], edit x: [Int], coarse: Coarsened) -> List<Int> {
+  var left_over = List.filled(coarse.matrix.size(), 0)
+  for row, node in @nodes {
+    var pull = load[row]
+    for link in @links[node.start..node.middle] { pull += x[link.to] * link.weight }
+    position = pull / node.diagonal
+    x[row] = position
+    left_over[coarse.groups[row]] += pull - position * node.diagonal
+  }
+
+  for spring in @springs {
+    left_over[coarse.groups[spring.low]] += x[spring.high] * spring.weight
+  }
+
+  left_over
+}
+
+pub fn Laplacian.sweep_backward(self, load: [Int], edit x: [Int]) {
+  for row, node in reverse @nodes {
+    own = x[row]
+    var pull = load[row] - own * node.ground
+    for link in @links[node.start..node.end] { pull += (x[link.to] - own) * link.weight }
+    x[row] = own + pull / node.diagonal
+  }
 }
 
 // A smaller network, in which each group of neighboring nodes has become one node.

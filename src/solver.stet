@@ -78,14 +78,11 @@ fn Solver.conjugate_gradients(self, load: [Int]) -> List<Int> {
   goal = max(energy >> energy_bits, @matrix.trace())
   for _ in 0..max_iterations {
     if energy <= goal { break }
-    var stiffness = i128(0)
-    for row, value in direction { stiffness += i128(value) * @matrix.row_times(row, direction) }
-
-    length = ratio(energy, stiffness)
+    length = ratio(energy, @matrix.energy(direction))
     for row, value in direction { x[row] += times_ratio(value, length) }
-    for row, force in load { residual[row] = force - @matrix.row_times(row, x) }
+    residual.copy_from(load)
+    @matrix.subtract_product(x, edit residual)
 
-    guess.fill(0)
     cycle(@matrix, @levels, residual, edit guess)
     next_energy = dot(residual, guess)
     kept = ratio(next_energy, energy)
@@ -96,24 +93,25 @@ fn Solver.conjugate_gradients(self, load: [Int]) -> List<Int> {
   x
 }
 
-// Improves x by a multigrid W-cycle. The two sweeps run in opposite directions, since conjugate
-// gradients needs the cycle to be symmetric.
+// Sets x to a rough solution, by a multigrid W-cycle. The two sweeps run in opposite directions,
+// since conjugate gradients needs the cycle to be symmetric.
 fn cycle(matrix: Laplacian, levels: [Coarsened], load: [Int], edit x: [Int]) {
-  for row in 0..x.size { matrix.relax(row, load, edit x) }
-  coarse = levels.first() else return
-
-  var coarse_load = List.filled(coarse.matrix.size(), 0)
-  for row, group in coarse.groups { coarse_load[group] += load[row] - matrix.row_times(row, x) }
-
-  var correction = List.filled(coarse_load.size, 0)
-  for _ in 0..2 {
-    cycle(coarse.matrix, levels[1..], coarse_load, edit correction)
+  coarse = levels.first() else {
+    x[0] = load[0] / matrix.trace()  // The coarsest level is a single node.
+    return
   }
+
+  var left_over = matrix.sweep_forward(load, edit x, coarse)
+  var correction = List.filled(left_over.size, 0), second_try = List.filled(left_over.size, 0)
+  cycle(coarse.matrix, levels[1..], left_over, edit correction)
+  coarse.matrix.subtract_product(correction, edit left_over)
+  cycle(coarse.matrix, levels[1..], left_over, edit second_try)
+  for group, more in second_try { correction[group] += more }
 
   // Groups that move rigidly are too stiff, so their correction is stretched. It would diverge
   // with a factor of 2 or more.
   for row, group in coarse.groups { x[row] += 2 * correction[group] - correction[group] / 4 }
-  for row in reverse 0..x.size { matrix.relax(row, load, edit x) }
+  matrix.sweep_backward(load, edit x)
 }
 
 fn dot(a: [Int], b: [Int]) -> i128 {
