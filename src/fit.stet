@@ -8,8 +8,9 @@ import ./solver { Unstable }
 const steps_per_radius = 8
 
 // The step is also fine enough that a surface wanders at most this many tolerances before it's
-// anchored. That keeps its anchors to a few dozen, however many vertices it has.
-const max_wander = 12
+// anchored. That keeps its anchors in the tens, however many vertices it has. Allowing more makes
+// the file a little smaller, but each anchor takes two solves.
+const max_wander = 8
 
 // This is part of the format, since the decoder keeps a list as long as the piece for each anchor.
 // A piece that would need more gets a finer step.
