@@ -6,6 +6,7 @@ import system
 import ./codec
 import ./grid { Tolerance }
 import ./obj
+import ./plain_rounding
 import ./report
 import ./sample
 
@@ -45,7 +46,9 @@ fn encode(input: Path, out: Path, tolerance: Tolerance) {
 
   encoded = codec.encode(original, tolerance)
   io.save(out, encoded.bytes)
-  io.write_stdout(report.describe(original, text.size, encoded))
+
+  rounded = plain_rounding.apply(original, tolerance)
+  io.write_stdout(report.describe(original, text.size, encoded, rounded))
 }
 
 fn decode(input: Path, out: Path) {

@@ -1,17 +1,43 @@
 // What `encode` tells its user.
 import ./codec { Encoded }
 import ./mesh { Mesh }
+import ./normals { mean_tilt }
 
-pub fn describe(original: Mesh, input_size: Size, encoded: Encoded) -> Text {
+pub fn describe(original: Mesh, input_size: Size, encoded: Encoded, rounded: Mesh) -> Text {
   vertices = original.positions.size.with_noun("vertex", "vertices")
   triangles = original.triangles.size.with_noun("triangle")
   creases = original.creases.size.with_noun("crease edge")
-  anchors = encoded.anchor_count.with_noun("anchor")
+  sizes = "{input_size.with_commas()} bytes in, {encoded.bytes.size.with_commas()} out"
   bits = 8.0 * F64(encoded.bytes.size) / F64(original.positions.size)
 
-  """
-    {vertices}, {triangles}, {creases}
-    {input_size} bytes in, {encoded.bytes.size} out ({bits.to_fixed(2)} bits per vertex), {anchors}
+  "{vertices}, {triangles}, {creases}\n"
+    + "{sizes} ({bits.to_fixed(2)} bits per vertex), {encoded.anchor_count.with_noun("anchor")}\n"
+    + "plain rounding: {describe_change(original, rounded)}\n"
+    + "smooth coder:   {describe_change(original, encoded.decoded)}\n"
+}
 
-    """
+fn describe_change(original: Mesh, changed: Mesh) -> Text {
+  var text = "greatest error {four_figures(greatest_error(original, changed))}"
+  if mean_tilt(original, changed) is some(tilt) {
+    text += ", mean tilt {four_figures(tilt)} degrees"
+  }
+
+  text
+}
+
+fn greatest_error(original: Mesh, changed: Mesh) -> F64 {
+  var greatest = 0.0
+  for at, position in original.positions {
+    greatest = max(greatest, (changed.positions[at] - position).length())
+  }
+
+  greatest
+}
+
+// This rounds down, so an error that's within the tolerance never prints as more.
+fn four_figures(number: F64) -> F64 {
+  (digits, exponent) = number.decimal_digits() else return number
+  if digits < 10_000 { return number }
+  dropped = digits.ilog10() - 3
+  F64.from_decimal(digits / Int(10).pow(dropped), exponent + dropped)
 }

@@ -1,0 +1,61 @@
+// Which way a mesh faces, which is all that a reflection depends on.
+import graph { UnionFind }
+import vectors { Vec3, vec3 }
+import ./mesh { Edge, Mesh, Triangle, sides }
+
+pub type Direction = Vec3<F64>
+
+// Its length is twice the triangle's area.
+pub fn area_normal(surface: Mesh, triangle: Triangle) -> Direction {
+  [a, b, c] = triangle
+  (surface.positions[b] - surface.positions[a]).cross(surface.positions[c] - surface.positions[a])
+}
+
+// Returns a normal for corner k of triangle t at 3 * t + k. It's the average over the triangles
+// that can be reached by going around that vertex without crossing a crease.
+pub fn corner_normals(surface: Mesh) -> List<Direction> {
+  fans = label_fans(surface)
+  var totals = List.filled(fans.size, vec3(0.0, 0.0, 0.0))
+  for corner, fan in fans {
+    totals[fan] += area_normal(surface, surface.triangles[corner / 3])
+  }
+
+  fans.map(fan => totals[fan].normalize_or_zero())
+}
+
+// Gives the same label to the corners that share a normal.
+fn label_fans(surface: Mesh) -> List<Size> {
+  creases = Set.of(surface.creases)
+  var fans = UnionFind.new(), first_corners = Map<Edge, (Int, Int)>()
+  for at, triangle in surface.triangles {
+    for k, side in sides(triangle) {
+      if creases.has(side) { continue }
+      (from, to) = (3 * at + k, 3 * at + (k + 1) % 3)
+      (low, high) = if triangle[k] == side.low { (from, to) } else { (to, from) }
+      (other_low, other_high) = first_corners.get_or_insert(side, (low, high))
+      _ = fans.union(low, other_low)
+      _ = fans.union(high, other_high)
+    }
+  }
+
+  fans.labels(3 * surface.triangles.size)
+}
+
+// Returns the mean angle, in degrees and weighted by area, by which the triangles have turned. One
+// that has collapsed counts as a right angle. It's none if the original has no area.
+pub fn mean_tilt(original: Mesh, changed: Mesh) -> F64? {
+  var total = 0.0, area = 0.0
+  for triangle in original.triangles {
+    (was, now) = (area_normal(original, triangle), area_normal(changed, triangle))
+    tilt = if now.length() > 0.0 {
+      was.cross(now).length().atan2(was.dot(now)).to_degrees()
+    } else {
+      90.0
+    }
+
+    total += tilt * was.length()
+    area += was.length()
+  }
+
+  if area > 0.0 { total / area } else { none }
+}
