@@ -4,6 +4,7 @@ import error
 import io
 import system
 import ./codec
+import ./comparison
 import ./grid { Tolerance }
 import ./obj
 import ./plain_rounding
@@ -19,6 +20,7 @@ type Command =
 data Encode {
   out: cli.File,         // the panel file to write
   tolerance: Tolerance,  // how far a vertex may move, in the mesh's own units
+  picture: cli.File?,    // a PNG file to write, which compares reflections with plain rounding's
 }
 
 data Decode {
@@ -34,12 +36,18 @@ data Sample {
 type Rows = Int where 1 <= it < 1 << 15
 
 Command is cli.Cli
-Encode is cli.Cli { out as "-o --out", tolerance as "-t --tolerance DISTANCE" }
+
+Encode is cli.Cli {
+  out as "-o --out", tolerance as "-t --tolerance DISTANCE", picture as "-p --picture"
+}
+
 Decode is cli.Cli { out as "-o --out" }
 Sample is cli.Cli { out as "-o --out" }
 
-fn encode(input: Path, out: Path, tolerance: Tolerance) {
+fn encode(input: Path, out: Path, tolerance: Tolerance, picture: Path?) {
   keep_apart(input, out)
+  if picture is some(path) { keep_apart(input, path) }
+
   text = io.read(input)
   original = obj.parse(text)
   if original.triangles.is_empty() { fail error.other("the input has no OBJ triangles") }
@@ -48,6 +56,11 @@ fn encode(input: Path, out: Path, tolerance: Tolerance) {
   io.save(out, encoded.bytes)
 
   rounded = plain_rounding.apply(original, tolerance)
+  if picture is some(path) {
+    keep_apart(out, path)  // This can only be told once the panel file exists.
+    io.save(path, comparison.draw(original, rounded, encoded.decoded).to_png())
+  }
+
   io.write_stdout(report.describe(original, text.size, encoded, rounded))
 }
 
@@ -62,7 +75,8 @@ fn keep_apart(kept: Path, out: Path) {
 
 fn run(command: Command) {
   match command {
-    :encode(input, options) => encode(input.path(), options.out.path(), options.tolerance)
+    :encode(input, options) =>
+      encode(input.path(), options.out.path(), options.tolerance, options.picture?.path())
     :decode(input, options) => decode(input.path(), options.out.path())
     :sample(options) => io.save(options.out.path(), obj.write(sample.fender(options.rows)))
   }

@@ -65,7 +65,22 @@ test "an input is never overwritten" with scenarios {
   with_fender(() => {
     expect_refusal("encode fender.obj -t 1 -o ./fender.obj", "an output would overwrite fender.obj")
     expect_refusal("decode fender.obj -o fender.obj", "an output would overwrite fender.obj")
+    expect_refusal(
+      "encode fender.obj -t 1 -o a -p fender.obj",
+      "an output would overwrite fender.obj",
+    )
     expect read_mesh("fender.obj").triangles.size == 400
+  })
+}
+
+test "a picture is written if it's asked for, but not over the panel file" with scenarios {
+  with_fender(() => {
+    write_file("thin.obj", "v 0 0 0\nv 90 0 0\nv 0 1 0\nf 1 2 3\n")
+    expect run_command("encode thin.obj -t 0.1 -o a -p a.png").exit_code == 0
+    expect read_file_bytes("a.png") is some(png) and png[1..4] == "PNG"
+
+    expect_refusal("encode thin.obj -t 0.1 -o b -p b", "an output would overwrite b")
+    expect read_file_bytes("b") == read_file_bytes("a")
   })
 }
 
