@@ -1,5 +1,6 @@
 import vectors { vec3 }
 import ./fixtures { creased_dome, uneven_dome }
+import ./obj
 import ./sample
 
 // This measures the decoded mesh for itself, and doesn't rely on the encoder's check.
@@ -73,4 +74,12 @@ test "a forged file with a correct checksum doesn't crash the decoder" {
     forged[bit / 8] ^= u8(1) << (bit % 8)
     _ = decode(wrap_body(0.1, forged)) catch :damaged { continue }
   }
+}
+
+// This is the sample with 30 rows, at a tolerance of 0.17. If the test fails, people's saved files
+// would decode to another shape, so the change needs a new signature.
+const saved_fender: [u8] = embed "../test/fender.sbp"
+
+test "a saved file still decodes to exactly the same mesh" {
+  expect crc.crc32(0, obj.write(decode(saved_fender))) == 0xe167b8c6
 }

@@ -1,0 +1,94 @@
+#!/usr/bin/env python3
+"""Runs large and awkward meshes through the built program, and checks what comes back in exact
+decimal arithmetic."""
+import math
+import os
+import random
+import struct
+import subprocess
+import zlib
+from decimal import Decimal, getcontext
+from pathlib import Path
+
+getcontext().prec = 100
+random.seed(1)
+
+
+def run(arguments):
+    subprocess.run([os.environ["PROGRAM"], *arguments.split()], check=True)
+
+
+def read_obj(name):
+    lines = {"v": [], "f": [], "l": []}
+    for line in Path(name).read_text().splitlines():
+        keyword, *words = line.split()
+        lines[keyword].append(words)
+    return lines
+
+
+def write_obj(name, positions, triangles):
+    with open(name, "w") as file:
+        file.writelines("v %.6f %.6f %.6f\n" % position for position in positions)
+        file.writelines(f"f {a + 1} {b + 1} {c + 1}\n" for a, b, c in triangles)
+
+
+def write_scan(name, columns, rows):
+    """An unevenly spaced sheet with holes, whose triangles are in no order."""
+    positions, triangles = [], []
+    for row in range(rows):
+        for column in range(columns):
+            x, y = column + 0.4 * random.random(), row + 0.4 * random.random()
+            here, above = len(positions), len(positions) + columns
+            positions.append((x, y, 20 * math.sin(x / 40) * math.cos(y / 50)))
+            if row + 1 < rows and column + 1 < columns:
+                triangles.append((here, here + 1, above))
+                if random.random() < 0.9:
+                    triangles.append((above + 1, above, here + 1))
+    random.shuffle(triangles)
+    write_obj(name, positions, triangles)
+
+
+def write_fan(name, blades):
+    rim = [(math.cos(6 * i / blades), math.sin(6 * i / blades), 0) for i in range(blades + 1)]
+    write_obj(name, [(0, 0, 1)] + rim, [(0, i + 1, i + 2) for i in range(blades)])
+
+
+def check_round_trip(name, tolerance, max_bits_per_vertex, options=""):
+    run(f"encode {name} -t {tolerance} -o coded.sbp {options}")
+    run("decode coded.sbp -o decoded.obj")
+    original, decoded = read_obj(name), read_obj("decoded.obj")
+    assert decoded["f"] == original["f"] and decoded["l"] == original["l"], name
+    assert len(decoded["v"]) == len(original["v"]), name
+    for was, now in zip(original["v"], decoded["v"]):
+        squared_error = sum((Decimal(a) - Decimal(b)) ** 2 for a, b in zip(was, now))
+        assert squared_error <= Decimal(tolerance) ** 2, (name, was, now)
+    assert 8 * os.path.getsize("coded.sbp") <= max_bits_per_vertex * len(original["v"]), name
+
+
+def check_picture(name):
+    """The coder's stripes are far closer to the original's than plain rounding's are."""
+    png = Path(name).read_bytes()
+    width, height = struct.unpack(">II", png[16:24])
+    pixels, third, heading_height = zlib.decompress(png[41:-16]), width // 3, 42
+    plain = smooth = 0
+    for y in range(heading_height, height):
+        row = pixels[y * (width + 1) + 1 : (y + 1) * (width + 1)]
+        plain += sum(abs(row[x] - row[x + third]) for x in range(third))
+        smooth += sum(abs(row[x] - row[x + 2 * third]) for x in range(third))
+    assert 0 < 10 * smooth < plain, (smooth, plain)
+
+
+run("sample --rows 224 -o fender.obj")
+check_round_trip("fender.obj", "0.1", 2, "--picture fender.png")
+check_picture("fender.png")
+
+write_scan("scan.obj", 150, 150)
+check_round_trip("scan.obj", "0.02", 80)
+
+# A ribbon this long wanders so far that the tightest tolerance stores it without loss. That takes
+# about 31 bits for each coordinate, and 30 more for each vertex's share of the shuffled triangles.
+write_scan("strip.obj", 20_000, 2)
+check_round_trip("strip.obj", "0.000025", 123)
+
+write_fan("fan.obj", 30_000)
+check_round_trip("fan.obj", "0.0001", 2.3)
