@@ -15,6 +15,8 @@ const max_reach = 1e9
 pub type Coordinate = Int where -(1 << 47) <= it <= 1 << 47
 pub type Point = [Coordinate; 3]
 
+pub inline fn per_axis<T: Plain>(value: fn(Int) -> T) -> [T; 3] { [value(0), value(1), value(2)] }
+
 // A distance in the grid's units.
 pub type Radius = Int where 0 <= it <= 1 << 32
 

@@ -7,9 +7,8 @@
 //   the number of its other anchors, and the member and point of each
 //
 // An anchor's point is stored as its difference from the last anchor's.
-import arrays
 import ./fit { CodedPiece, max_anchors }
-import ./grid { Coordinate, Point }
+import ./grid { Coordinate, Point, per_axis }
 import ./pieces { Member, Piece }
 import ./range_coder { Chance, Damaged, Decoder, Encoder, NumberModel }
 import ./shape { Anchor, Offset, Offsets, StepCount, coarsest_step, finest_step }
@@ -42,7 +41,7 @@ fn predict(piece: Piece, offsets: [Offset], member: Int) -> Offset {
   }
 
   if count == 0 { return [0, 0, 0] }
-  arrays.map(total, sum => StepCount((2 * sum + count).floor_div(2 * count)))
+  per_axis(axis => StepCount((2 * total[axis] + count).floor_div(2 * count)))
 }
 
 // Returns the mean width, in half bits, of the misses at a member's earlier neighbors.
@@ -63,9 +62,8 @@ fn roughness(piece: Piece, misses: [Miss], member: Int, axis: Int) -> Int {
 
 fn find_misses(piece: Piece, offsets: [Offset], is_predicted: Bool) -> List<Miss> {
   List.filled_by(offsets.size, member => {
-    [x, y, z] = offsets[member]
     guess: Offset = if is_predicted { predict(piece, offsets, member) } else { [0, 0, 0] }
-    [x - guess[0], y - guess[1], z - guess[2]]
+    per_axis(axis => offsets[member][axis] - guess[axis])
   })
 }
 

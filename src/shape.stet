@@ -8,10 +8,9 @@
 // Solving that directly would square the Laplacian's condition number. So the shape is first solved
 // without anchors, and then each anchor adds the gentlest bend that moves it into place while the
 // earlier ones stay put. After each anchor, the encoder has just what the decoder will have.
-import arrays
 import parallel
 import ./fixed_point { shifted }
-import ./grid { Coordinate, Point }
+import ./grid { Coordinate, Point, per_axis }
 import ./laplacian { Laplacian }
 import ./pieces { Member, Piece }
 import ./solver { Solver, Unstable }
@@ -62,7 +61,7 @@ pub fn Frame.round_offsets(self, originals: [Point], step: Step) -> Offsets {
   }
 
   rounded = List.filled_by(totals.size, member => {
-    arrays.map(totals[member], total => count_steps(total, max(@degrees[member], 1), step))
+    per_axis(axis => count_steps(totals[member][axis], max(@degrees[member], 1), step))
   })
 
   first_anchor = if @piece.is_loose() { originals[vertices[0]] } else { none }
@@ -86,7 +85,7 @@ pub type Shape { pub readonly points: List<Point>, bends: List<Bend> = [] }
 // of which only the piece's border is read.
 pub fn Frame.recover(self, offsets: Offsets, placed: [Point]) -> Shape {
   axes = parallel.filled_by(3, axis => @recover_axis(offsets, placed, axis))
-  Shape { points: List.filled_by(@degrees.size, at => [axes[0][at], axes[1][at], axes[2][at]]) }
+  Shape { points: List.filled_by(@degrees.size, at => per_axis(axis => axes[axis][at])) }
 }
 
 fn Frame.recover_axis(self, offsets: Offsets, placed: [Point], axis: Int) -> List<Coordinate> {

@@ -1,5 +1,4 @@
 // Draws a mesh as a mirror inside a tunnel of light and dark stripes, as designers inspect panels.
-import arrays
 import vectors { Vec3, vec3 }
 import ./mesh { Mesh, Position }
 import ./normals { Direction, area_normal }
@@ -87,13 +86,19 @@ pub fn View.draw(self, surface: Mesh, corner_normals: [Direction], stripes: Stri
   nearest = List.filled(samples.pixels.size, -F64.infinity())
   var canvas = Canvas { samples, nearest, stripes }
   for at, triangle in surface.triangles {
-    canvas.fill(arrays.map([0, 1, 2], k => Corner {
-      place: (@axes.turn(surface.positions[triangle[k]]) - @center) * @scale * oversampling,
-      normal: @axes.turn(corner_normals[3 * at + k]),
-    }))
+    canvas.fill([
+      @corner(surface.positions[triangle[0]], corner_normals[3 * at]),
+      @corner(surface.positions[triangle[1]], corner_normals[3 * at + 1]),
+      @corner(surface.positions[triangle[2]], corner_normals[3 * at + 2]),
+    ])
   }
 
   shrink(canvas.samples)
+}
+
+fn View.corner(self, position: Position, normal: Direction) -> Corner {
+  place = (@axes.turn(position) - @center) * @scale * oversampling
+  Corner { place, normal: @axes.turn(normal) }
 }
 
 fn Canvas.fill(edit self, corners: [Corner; 3]) {
