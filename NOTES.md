@@ -11,3 +11,14 @@
 4. Each new anchor goes to the vertex with the greatest remaining error.
 5. An anchor holds its vertex precisely, and leaves no dimple in the reflections.
 6. A damaged file is refused, and isn't decoded into some other shape.
+
+## Other rules
+- Only positions, triangles and creases are kept. Normals, textures, colors and groups are dropped. Creases come back in order, as an `l` line for each edge.
+- A face that isn't a triangle, a crease that isn't a triangle's edge, an index of a vertex further down the file, and a file with no triangles are all refused.
+- Unused vertices, and repeated or degenerate triangles, are kept. Vertices in the same place aren't welded, so an unwelded seam may open by up to twice the tolerance.
+- The tolerance is from 1e-30 to 1e30, and no coordinate may be more than a billion times it.
+- An anchor is precise to a ten-thousandth of the tolerance.
+- A junction of creases, a crease that meets no junction, and a surface that touches no crease each start with an anchor at their first vertex, since they have no position without one. The printed count includes those.
+- Crease vertices stay within about half of the tolerance. Smoothing may go around the end of a crease that stops in the middle of a panel.
+- Outputs replace existing files, whole or not at all, but never the input or each other. The panel file is saved before the picture.
+- The exit code is 2 for a wrong command line, and 1 for bad input or a file that can't be read or written.
