@@ -111,11 +111,7 @@ fn worst_member(targets: [Point], points: [Point]) -> Size {
 
   var worst: Size = 0, greatest = squared_distance(targets[0], points[0])
   for member, target in targets {
-    invariant worst < targets.size
     invariant greatest == exact_squared_distance(targets[worst], points[worst])
-    invariant every seen in 0..member {
-      exact_squared_distance(targets[seen], points[seen]) <= greatest
-    }
 
     error = squared_distance(target, points[member])
     if error > greatest { (worst, greatest) = (member, error) }

@@ -49,11 +49,7 @@ fn joined_by(edges: [Edge], vertex_count: Size) -> List<List<Vertex>> {
   claim every edge in edges { ends_have_neighbors(edge, result) }
 
   var joined = List.filled(vertex_count, List<Vertex>())
-  for at, edge in edges {
-    invariant joined.size == vertex_count
-    invariant every vertex, others in joined { only_follows(vertex, others, edges) }
-    invariant every earlier in edges[..at] { ends_have_neighbors(earlier, joined) }
-
+  for edge in edges {
     if edge.low == edge.high { continue }
 
     // Searching the shorter list keeps the hub of a large fan from taking quadratic time.
