@@ -10,7 +10,7 @@ Compresses a triangle mesh so that its reflections stay smooth. Plain rounding o
     ./panel encode fender.obj --tolerance 0.2 -o fender.sbp --picture fender.png
     ./panel decode fender.sbp -o decoded.obj
 
-`encode` prints:
+`encode` prints this on standard error:
 
     13,041 vertices, 25,600 triangles, 160 crease edges
     1,137,430 bytes in, 4,581 out (2.81 bits per vertex), 8 anchors

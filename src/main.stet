@@ -61,7 +61,8 @@ fn encode(input: Path, out: Path, tolerance: Tolerance, picture: Path?) {
     io.save(path, comparison.draw(original, rounded, encoded.decoded).to_png())
   }
 
-  io.write_stdout(report.describe(original, text.size, encoded, rounded))
+  // This goes to standard error, in case the panel file went to standard output.
+  io.print_error(report.describe(original, text.size, encoded, rounded))
 }
 
 fn decode(input: Path, out: Path) {

@@ -24,7 +24,8 @@ fn read_mesh(name: Str) -> mesh.Mesh { obj.parse(read_file(name) else panic("it 
 test "a mesh is encoded to a small file, and decoded again" with scenarios {
   with_fender(() => {
     encoded = run_command("encode fender.obj -t 0.5 -o fender.sbp")
-    expect encoded.stdout.starts_with("231 vertices, 400 triangles, 20 crease edges\n")
+    expect encoded.exit_code == 0 and encoded.stdout == ""
+    expect encoded.stderr.starts_with("231 vertices, 400 triangles, 20 crease edges\n")
     expect read_file_bytes("fender.sbp") is some(bytes) and bytes.size < 1000
     expect run_command("decode fender.sbp -o back.obj") == CommandResult {}
 

@@ -13,7 +13,7 @@ pub fn describe(original: Mesh, input_size: Size, encoded: Encoded, rounded: Mes
   "{vertices}, {triangles}, {creases}\n"
     + "{sizes} ({bits.to_fixed(2)} bits per vertex), {encoded.anchor_count.with_noun("anchor")}\n"
     + "plain rounding: {describe_change(original, rounded)}\n"
-    + "smooth coder:   {describe_change(original, encoded.decoded)}\n"
+    + "smooth coder:   {describe_change(original, encoded.decoded)}"
 }
 
 fn describe_change(original: Mesh, changed: Mesh) -> Text {
