@@ -9,6 +9,8 @@ pub table Problem | message: Str {
   not_a_triangle  | "a face needs exactly three corners, so triangulate the mesh first"
   short_crease    | "a crease needs at least two vertices"
   stray_crease    | "a crease has to follow the edges of triangles"
+  joined_lines    | "two lines seem to have run together"
+  garbled_keyword | "a vertex, a face or a crease has to begin with just v, f or l, and a space"
 }
 
 pub data BadLine { number: Int, problem: Problem }
@@ -24,11 +26,7 @@ pub fn parse(text: [u8]) -> Mesh {
   var number = 0, crease_lines = List<Int>()
   for line in (text.strip_prefix(byte_order_mark) else text).split('\n') {
     number += 1
-    (statement, _) = line.cut('#')
-    add_statement(edit parsed, statement.words().list()) catch problem {
-      fail BadLine { number, problem }
-    }
-
+    add_line(edit parsed, line) catch problem { fail BadLine { number, problem } }
     crease_lines.grow_to(parsed.creases.size, number)
   }
 
@@ -39,11 +37,19 @@ pub fn parse(text: [u8]) -> Mesh {
   parsed
 }
 
-fn add_statement(edit parsed: Mesh, words: [[u8]]) {
+// A line that may hide a vertex, a face or a crease is refused, since passing over it would change
+// the mesh without a word.
+fn add_line(edit parsed: Mesh, line: [u8]) {
+  if line.trim().has('\r') { fail Problem.joined_lines }
+
+  words = line.cut('#').0.words().list()
   keyword = words.first() else return
   vertex_count = parsed.positions.size
   if keyword == "v" {
     parsed.positions.push(parse_position(words[1..]) else fail Problem.bad_position)
+
+    // A weight or a color may follow the coordinates.
+    if not words[4..].all(is_number) { fail Problem.joined_lines }
   } else if keyword == "f" {
     [a, b, c] = parse_vertices(words[1..], vertex_count) else fail Problem.not_a_triangle
     parsed.triangles.push([a, b, c])
@@ -51,10 +57,21 @@ fn add_statement(edit parsed: Mesh, words: [[u8]]) {
     chain = parse_vertices(words[1..], vertex_count)
     if chain.size < 2 { fail Problem.short_crease }
     for i in 1..chain.size { parsed.creases.push(Edge(chain[i - 1], chain[i])) }
+  } else if is_garbled(keyword) {
+    fail Problem.garbled_keyword
   }
 }
 
-// A weight or a color may follow the coordinates.
+// Spots "F", "f1", the obsolete "fo", or an "f" with something invisible beside it.
+fn is_garbled(keyword: [u8]) -> Bool {
+  letters = keyword.filter(byte => byte.is_letter()).lower_ascii()
+  letters == "v" or letters == "f" or letters == "fo" or letters == "l"
+}
+
+fn is_number(word: [u8]) -> Bool {
+  word.to_float() is not none or word.to_inf_or_nan() is not none
+}
+
 fn parse_position(words: [[u8]]) -> Position? {
   [x, y, z, ..] = words else return none
   vec3(try parse_coordinate(x), try parse_coordinate(y), try parse_coordinate(z))

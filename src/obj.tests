@@ -32,3 +32,12 @@ expect problem_with(each("f 0 1 2", "f 1 2 5", "f 1 2 -5", "f 1 2 x", "l 1 9")) 
 expect problem_with(each("f", "f 1 2", "f 1 2 3 4")) == :not_a_triangle
 expect problem_with("l 1") == :short_crease
 expect problem_with(each("l 2 4", "l 1 1", "l 1 2 4")) == :stray_crease
+
+// Each of these once lost a triangle, a vertex or a crease, and the rest was encoded without it.
+expect problem_with(each("# top\rf 1 2 4", "s off\rl 1 2", "v 2 2 2\rf 1 2 4")) == :joined_lines
+expect problem_with(each("v 2 2 2 f 1 2 4", "v 2 2 2 1v 3 3 3")) == :joined_lines
+expect problem_with(each("F 1 2 4", "f1 2 4", "fo 1 2 4", "V 2 2 2", "L 1 2")) == :garbled_keyword
+expect problem_with(each("\u{feff}v 2 2 2", "f\u{a0}1 2 4", "\u{b}f 1 2 4")) == :garbled_keyword
+
+// These hide nothing.
+expect problem_with(each("v 2 2 2 0.5 nan 1", "v 2 2 2\r\r", "g f l v", "vt 0 1", "lod 1")) is none
