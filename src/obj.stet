@@ -1,7 +1,9 @@
 // Reads and writes Wavefront OBJ text. A `v` line is a vertex, an `f` line is a triangle, and an
 // `l` line is a chain of crease edges. Other lines, such as normals and materials, are passed over.
+part obj_meaning
+
 import vectors { vec3 }
-import ./mesh { Edge, Mesh, Position, Vertex, find_stray_crease }
+import ./mesh { Edge, Mesh, Position, Triangle, Vertex, find_stray_crease }
 
 pub table Problem | message: Str {
   bad_position    | "a vertex needs three finite numbers"
@@ -22,9 +24,17 @@ pub BadLine is Shown {
 const byte_order_mark: [u8; 3] = [0xef, 0xbb, 0xbf]
 
 pub fn parse(text: [u8]) -> Mesh {
+  // The mesh has a vertex for each `v` line, a triangle for each `f` line and a crease for each
+  // step of an `l` line, in order and just as they're written.
+  claim if succeeds { is_stated_by(without_mark(text).parts('\n'), result) }
+
+  spec lines = without_mark(text).parts('\n')
   var parsed = Mesh { positions: [], triangles: [] }
   var number = 0, crease_lines = List<Int>()
-  for line in (text.strip_prefix(byte_order_mark) else text).split('\n') {
+  for line in without_mark(text).split('\n') {
+    invariant 0 <= number <= lines.size and _rest.remaining() == lines[number..]
+    invariant is_stated_by(lines[..number], parsed)
+
     number += 1
     add_line(edit parsed, line) catch problem { fail BadLine { number, problem } }
     crease_lines.grow_to(parsed.creases.size, number)
@@ -37,9 +47,29 @@ pub fn parse(text: [u8]) -> Mesh {
   parsed
 }
 
+fn without_mark(text: [u8]) -> [u8] { text.strip_prefix(byte_order_mark) else text }
+
 // A line that may hide a vertex, a face or a crease is refused, since passing over it would change
 // the mesh without a word.
 fn add_line(edit parsed: Mesh, line: [u8]) {
+  claim if succeeds {
+    identical(
+      parsed.positions.map(p => some(p)),
+      (old parsed).positions.map(p => some(p)) + positions_on(words_on(line)),
+    )
+  }
+
+  claim if succeeds {
+    parsed.triangles.map(corners)
+      == (old parsed).triangles.map(corners)
+        + triangles_on(words_on(line), old parsed.positions.size)
+  }
+
+  claim if succeeds {
+    parsed.creases.map(ends)
+      == (old parsed).creases.map(ends) + creases_on(words_on(line), old parsed.positions.size)
+  }
+
   if line.trim().has('\r') { fail Problem.joined_lines }
 
   words = line.cut('#').0.words().list()
@@ -83,12 +113,18 @@ fn parse_coordinate(word: [u8]) -> F64? {
 }
 
 fn parse_vertices(words: [[u8]], vertex_count: Size) -> List<Vertex> {
+  claim if succeeds {
+    result.size == words.size
+      and every at, word in words { result[at] == vertex_named(word, vertex_count) }
+  }
+
   words.map(word => parse_vertex(word, vertex_count) else fail Problem.bad_index)
 }
 
 // Reads the 7 of "7/2/5". Indexes count from 1, and negative ones count back from the last vertex.
 fn parse_vertex(word: [u8], vertex_count: Size) -> Vertex? {
   claim if result is some(vertex) { vertex < vertex_count }
+  claim if result is some(vertex) { vertex == vertex_named(word, vertex_count) }
 
   index = try word.cut('/').0.to_int()
   if index > vertex_count { return none }
