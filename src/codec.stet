@@ -70,7 +70,7 @@ pub fn encode(original: Mesh, tolerance: Tolerance) -> Encoded fails EncodeError
   Encoded { bytes, decoded, anchor_count }
 }
 
-fn is_faithful(original: Mesh, decoded: Mesh, tolerance: Tolerance) -> Bool {
+pub fn is_faithful(original: Mesh, decoded: Mesh, tolerance: Tolerance) -> Bool {
   claim result
     == (decoded.triangles == original.triangles
       and decoded.creases == original.creases

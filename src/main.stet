@@ -45,6 +45,16 @@ Decode is cli.Cli { out as "-o --out" }
 Sample is cli.Cli { out as "-o --out" }
 
 fn encode(input: Path, out: Path, tolerance: Tolerance, picture: Path?) {
+  // The first file saved is the panel file. It decodes to the input's triangles and creases, with
+  // each vertex within the tolerance.
+  claim if succeeds { io.save called }
+  claim before io.save(path, saved, _) {
+    io.save called
+      or (path == out and any io.read(from, _) returned text {
+        from == input and codec.is_faithful(obj.parse(text), codec.decode(saved), tolerance)
+      })
+  }
+
   keep_apart(input, out)
   if picture is some(path) { keep_apart(input, path) }
 
@@ -66,6 +76,14 @@ fn encode(input: Path, out: Path, tolerance: Tolerance, picture: Path?) {
 }
 
 fn decode(input: Path, out: Path) {
+  // The text that's saved reads back as exactly the mesh in the panel file.
+  claim if succeeds { io.save called }
+  claim before io.save(path, text, _) {
+    path == out and any io.read(from, _) returned panel {
+      from == input and obj.parse(text) == codec.decode(panel)
+    }
+  }
+
   keep_apart(input, out)
   io.save(out, obj.write(codec.decode(io.read(input))))
 }

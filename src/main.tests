@@ -37,6 +37,23 @@ test "a mesh is encoded to a small file, and decoded again" with scenarios {
   })
 }
 
+test "every digit survives, at the ends of the tolerance's range" with scenarios {
+  (tolerance, exponent) = each((1e-30, "e-30"), (1.0, ""), (1e30, "e30"))
+  scenarios.run(main, autostart: false, () => {
+    far = "999999998.76543{exponent}"
+    write_file("far.obj", "v {far} -{far} 0.00012{exponent}\nv 0 0 0\nv 0 {far} 0\nf 3 1 2\n")
+    expect run_command("encode far.obj -t {tolerance} -o far.sbp").exit_code == 0
+    expect run_command("decode far.sbp -o back.obj") == CommandResult {}
+
+    // The first vertex is an anchor.
+    (original, back) = (read_mesh("far.obj"), read_mesh("back.obj"))
+    expect back.triangles == [[2, 0, 1]]
+    for at, limit in [tolerance / 10_000.0, tolerance, tolerance] {
+      expect (back.positions[at] - original.positions[at]).length() <= limit
+    }
+  })
+}
+
 fn expect_refusal(arguments: Str, message: Str) {
   expect run_command(arguments) == CommandResult { exit_code: 1, stderr: "panel: {message}\n" }
 }

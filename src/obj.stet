@@ -131,8 +131,25 @@ fn parse_vertex(word: [u8], vertex_count: Size) -> Vertex? {
   Vertex.of(if index < 0 { vertex_count + index } else { index - 1 })
 }
 
+pub data Unwritable {}
+
+pub Unwritable is Shown {
+  fn text(self) -> Text { "the mesh doesn't read back from its OBJ text" }
+}
+
+// This fails for a mesh that `parse` couldn't have returned, as a forged panel file's may be.
+pub fn write(written: Mesh) -> Text fails Unwritable {
+  // This holds because the text is read back before it's returned.
+  claim if succeeds { parse(result) == written }
+
+  text = to_text(written)
+  read_back = parse(text) catch _ { fail Unwritable {} }
+  if read_back != written { fail Unwritable {} }
+  text
+}
+
 // Each coordinate gets as many digits as it takes to read back the same.
-pub fn write(written: Mesh) -> Text {
+fn to_text(written: Mesh) -> Text {
   var text = ""
   for position in written.positions { text.add("v {position.x} {position.y} {position.z}\n") }
   for [a, b, c] in written.triangles { text.add("f {Int(a) + 1} {Int(b) + 1} {Int(c) + 1}\n") }

@@ -41,3 +41,28 @@ expect problem_with(each("\u{feff}v 2 2 2", "f\u{a0}1 2 4", "\u{b}f 1 2 4")) == 
 
 // These hide nothing.
 expect problem_with(each("v 2 2 2 0.5 nan 1", "v 2 2 2\r\r", "g f l v", "vt 0 1", "lod 1")) is none
+
+test "any mesh is written with all of its digits" (
+  bits: List<(u64, u64, u64)>,
+  faces: List<(u8, u8, u8, Bool)>,
+) {
+  var written = Mesh { positions: [vec3(0.1 + 0.2, 5e-324, F64.max_value())], triangles: [] }
+  for (x, y, z) in bits {
+    position = vec3(F64.from_bits(x), F64.from_bits(y), F64.from_bits(z))
+    if [position.x, position.y, position.z].all(number => number.is_finite()) {
+      written.positions.push(position)
+    }
+  }
+
+  count = u32(written.positions.size)
+  for (a, b, c, is_creased) in faces {
+    written.triangles.push([a % count, b % count, c % count])
+    if is_creased and a % count != b % count { written.creases.push(Edge(a % count, b % count)) }
+  }
+
+  expect parse(write(written)) == written
+}
+
+test "a mesh that wouldn't read back isn't written" {
+  expect write(Mesh { ..parse(square), creases: [Edge(1, 3)] }) fails Unwritable {}
+}
