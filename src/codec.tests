@@ -1,5 +1,5 @@
 import vectors { vec3 }
-import ./fixtures { creased_dome, uneven_dome }
+import ./fixtures { Layout, creased_dome, creases_for, uneven_dome }
 import ./obj
 import ./sample
 
@@ -44,6 +44,39 @@ test "an empty mesh, and one that spans the whole grid, come back" {
   far = vec3(999_999_000.0, -999_999_000.0, 0.0)
   expect_round_trip(Mesh { positions: [far, -far, far], triangles: [[0, 1, 2]] }, 0.999_999)
   expect encode(Mesh { positions: [far / 2, far], triangles: [] }, 0.9) fails :out_of_reach(1)
+}
+
+// Dents the vertices that `is_dented` picks by column and row, on a dome of 16 by 16 cells, and
+// expects that they alone change in the decoded file.
+fn expect_dent_to_stay(layout: Layout, is_dented: fn(Int, Int) -> Bool) {
+  dome = Mesh { ..uneven_dome(16), creases: creases_for(layout, 16) }
+  var dented = copy dome
+  for at, edit position in dented.positions {
+    if is_dented(at % 17, at / 17) { position.z -= 0.7001 * F64(1 + at % 7) }
+  }
+
+  (before, after) = (decode(encode(dome, 0.0164).bytes), decode(encode(dented, 0.0164).bytes))
+  for at, position in before.positions {
+    expect (after.positions[at] != position) == is_dented(at % 17, at / 17)
+  }
+}
+
+test "a dent stays inside a closed crease, or outside it" {
+  expect_dent_to_stay(each(Layout.ring, :spoked_ring), (x, y) => 4 < x < 12 and 4 < y < 12)
+  expect_dent_to_stay(:ring, (x, y) => not (4 <= x <= 12 and 4 <= y <= 12))
+}
+
+test "a dent doesn't get past a junction, or a second crease one edge away" {
+  (right, up) = (each(-1, 1), each(-1, 1))
+  expect_dent_to_stay(:cross, (x, y) => (x - 8).sign() == right and (y - 8).sign() == up)
+  expect_dent_to_stay(:tee, (x, y) => (x - 8).sign() == right and y < 8)
+  expect_dent_to_stay(:hem, (_, y) => if up > 0 { y > 8 } else { y < 9 })
+}
+
+test "bending one crease changes none of the others that it meets" {
+  expect_dent_to_stay(:cross, (x, _) => x < 8)
+  expect_dent_to_stay(:tee, (_, y) => y < 8)
+  expect_dent_to_stay(:spoked_ring, (x, y) => not (4 <= x <= 12 and 4 <= y <= 12))
 }
 
 test "any changed, missing or extra byte is noticed" {
