@@ -1,6 +1,8 @@
 // Cuts a mesh at its creases, into pieces that are coded separately.
+part piece_rules
+
 import ./mesh { Edge, Triangle, Vertex }
-import ./neighbors { Neighborhood, Role }
+import ./neighbors { Neighborhood, Role, are_consistent, lists, may_average, suits }
 
 // A place in one piece's list of vertices.
 pub type Member = u32
@@ -21,10 +23,29 @@ pub fn Piece.is_loose(self) -> Bool { @border.is_empty() }
 
 // Returns junctions, then creases, then surfaces, so that each piece comes after its border.
 pub fn split(vertex_count: Size, triangles: [Triangle], creases: [Edge]) -> List<Piece> {
+  claim is_cut(result, vertex_count)
+
+  // No piece reaches across a crease, and nor does any average that the solver is given.
+  claim every piece in result { respects_creases(piece, triangles, creases) }
+
   neighborhoods = neighbors.find(vertex_count, triangles, creases)
   var found = List<Piece>(), members: List<Member?> = List.filled(vertex_count, none)
-  for role in Role.all {
+  for stage, role in Role.all {
+    invariant accounts_for(found, members, neighborhoods)
+    invariant every piece in found { Int(piece.role) < stage }
+    invariant every other, neighborhood in neighborhoods {
+      if Int(neighborhood.role) < stage { members[other] is not none }
+    }
+
     for vertex, neighborhood in neighborhoods {
+      invariant accounts_for(found, members, neighborhoods)
+      invariant every piece in found { Int(piece.role) <= Int(role) }
+      invariant every other, its in neighborhoods {
+        if Int(its.role) < Int(role) or (its.role == role and other < vertex) {
+          members[other] is not none
+        }
+      }
+
       if neighborhood.role == role and members[vertex] is none {
         found.push(grow_piece(Vertex(vertex), neighborhoods, edit members))
       }
@@ -37,12 +58,47 @@ pub fn split(vertex_count: Size, triangles: [Triangle], creases: [Edge]) -> List
 // Numbers the members breadth first, which keeps neighbors close in memory whatever order the mesh
 // lists them in. `members` has the number of each vertex that some piece has reached.
 fn grow_piece(first: Vertex, neighborhoods: [Neighborhood], edit members: [Member?]) -> Piece {
+  proved require members.size == neighborhoods.size
+    and first < members.size
+    and members[first] is none
+  proved require are_consistent(neighborhoods) and is_closed(members, neighborhoods)
+  claim result.role == neighborhoods[first].role and members[first] is not none
+  claim is_numbered(result, old members, members, neighborhoods)
+    and is_closed(members, neighborhoods)
+  claim result.links.size == result.vertices.size and follows(result, neighborhoods)
+
+  spec before = members
   var piece = Piece { role: neighborhoods[first].role, vertices: [first], links: [], border: [] }
   members[first] = 0
   while piece.links.size < piece.vertices.size {
+    invariant piece.role == neighborhoods[first].role and members[first] is not none
+    invariant is_numbered(piece, before, members, neighborhoods)
+    invariant follows(piece, neighborhoods)
+    invariant every done in 0..piece.links.size {
+      is_closed_at(piece.vertices[done], members, neighborhoods)
+    }
+
     member = Member(piece.links.size)
     var links = List<Member>()
-    for vertex in neighborhoods[piece.vertices[member]].neighbors {
+    around = neighborhoods[piece.vertices[member]].neighbors
+    for at, vertex in around {
+      invariant piece.role == neighborhoods[first].role and members[first] is not none
+      invariant member == piece.links.size and member < piece.vertices.size
+      invariant around == neighborhoods[piece.vertices[member]].neighbors
+      invariant is_numbered(piece, before, members, neighborhoods)
+      invariant follows(piece, neighborhoods)
+      invariant every done in 0..piece.links.size {
+        is_closed_at(piece.vertices[done], members, neighborhoods)
+      }
+
+      invariant every link in links {
+        link < piece.vertices.size and lists(around, piece.vertices[link])
+      }
+
+      invariant every seen in around[..at] {
+        neighborhoods[seen].role != piece.role or members[seen] is not none
+      }
+
       if neighborhoods[vertex].role != piece.role {
         piece.border.push(BorderLink { member, vertex })
       } else if members[vertex] is some(known) {
