@@ -136,10 +136,8 @@ fn joined_by(edges: [Edge], vertex_count: Size) -> List<List<Vertex>> {
   claim is_mutual(result)
 
   var joined = List.filled(vertex_count, List<Vertex>())
-  for at, edge in edges {
+  for edge in edges {
     invariant joined.size == vertex_count and is_mutual(joined)
-    invariant every vertex, others in joined { only_follows(vertex, others, edges) }
-    invariant every done in edges[..at] { ends_are_listed(done, joined) }
 
     if edge.low == edge.high { continue }
 

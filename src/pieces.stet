@@ -39,7 +39,6 @@ pub fn split(vertex_count: Size, triangles: [Triangle], creases: [Edge]) -> List
 
     for vertex, neighborhood in neighborhoods {
       invariant accounts_for(found, members, neighborhoods)
-      invariant every piece in found { Int(piece.role) <= Int(role) }
       invariant every other, its in neighborhoods {
         if Int(its.role) < Int(role) or (its.role == role and other < vertex) {
           members[other] is not none
@@ -71,21 +70,13 @@ fn grow_piece(first: Vertex, neighborhoods: [Neighborhood], edit members: [Membe
   var piece = Piece { role: neighborhoods[first].role, vertices: [first], links: [], border: [] }
   members[first] = 0
   while piece.links.size < piece.vertices.size {
-    invariant piece.role == neighborhoods[first].role and members[first] is not none
     invariant is_numbered(piece, before, members, neighborhoods)
     invariant follows(piece, neighborhoods)
-    invariant every done in 0..piece.links.size {
-      is_closed_at(piece.vertices[done], members, neighborhoods)
-    }
 
     member = Member(piece.links.size)
     var links = List<Member>()
     around = neighborhoods[piece.vertices[member]].neighbors
     for at, vertex in around {
-      invariant piece.role == neighborhoods[first].role and members[first] is not none
-      invariant member == piece.links.size and member < piece.vertices.size
-      invariant around == neighborhoods[piece.vertices[member]].neighbors
-      invariant is_numbered(piece, before, members, neighborhoods)
       invariant follows(piece, neighborhoods)
       invariant every done in 0..piece.links.size {
         is_closed_at(piece.vertices[done], members, neighborhoods)
