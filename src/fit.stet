@@ -21,8 +21,14 @@ pub data CodedPiece { offsets: Offsets, anchors: List<Anchor> }
 // A piece's code, and the points that it decodes to.
 pub data Fit { coded: CodedPiece, points: List<Point> }
 
-// `originals` and `placed` have a point for each vertex of the mesh, as it was and as it decodes.
-pub fn fit_piece(piece: Piece, originals: [Point], placed: [Point], radius: Radius) -> Fit {
+// `targets` and `original_border` are points as they were, and `border` is as it decodes.
+pub fn fit_piece(
+  piece: Piece,
+  targets: [Point],
+  original_border: [Point],
+  border: [Point],
+  radius: Radius,
+) -> Fit {
   // A crease is rounded finely enough to need no new anchors, and to leave half of the tolerance to
   // the surfaces that hang from it. So the mesh's greatest error, while it's too great, is always
   // on a surface, and no anchor affects any piece but its own.
@@ -32,14 +38,13 @@ pub fn fit_piece(piece: Piece, originals: [Point], placed: [Point], radius: Radi
   }
 
   frame = Frame(piece)
-  targets = piece.vertices.map(vertex => originals[vertex])
   var step = Step(min((radius / steps_per_radius).bit_width() - 1, coarsest_step))
   loop {
-    offsets = frame.round_offsets(originals, step)
+    offsets = frame.round_offsets(targets, original_border, step)
 
     // What's unstable with this step may not be with half of it.
     halvings = {
-      var recovered = frame.recover(offsets, placed)
+      var recovered = frame.recover(offsets, border)
       error = greatest_squared_error(targets, recovered.points)
       if error <= i128(wander) * wander {
         anchors = add_anchors(frame, edit recovered, targets, goal)

@@ -13,7 +13,11 @@ const responses_at_once = 8
 pub fn encode(all_pieces: [Piece], originals: [Point], radius: Radius) -> List<CodedPiece> {
   var coded = List<CodedPiece>(), placed = unplaced(originals.size)
   for stage in all_pieces.chunks_by(piece => piece.role) {
-    fits = parallel.map(stage, piece => fit_piece(piece, originals, placed, radius))
+    fits = parallel.map(stage, piece => {
+      (targets, original_border) = (piece.own_points(originals), piece.border_points(originals))
+      fit_piece(piece, targets, original_border, piece.border_points(placed), radius)
+    })
+
     for at, fitted in take fits {
       place(stage[at], fitted.points, edit placed)
       coded.push(fitted.coded)
@@ -26,8 +30,10 @@ pub fn encode(all_pieces: [Piece], originals: [Point], radius: Radius) -> List<C
 pub fn decode(all_pieces: [Piece], coded: [CodedPiece]) -> List<Point> {
   var placed = unplaced(all_pieces.sum(piece => piece.vertices.size)), done = 0
   for stage in all_pieces.chunks_by(piece => piece.role) {
-    decoded =
-      parallel.filled_by(stage.size, at => decode_piece(stage[at], coded[done + at], placed))
+    decoded = parallel.filled_by(stage.size, at => {
+      decode_piece(stage[at], coded[done + at], stage[at].border_points(placed))
+    })
+
     for at, points in decoded { place(stage[at], points, edit placed) }
     done += stage.size
   }
@@ -35,9 +41,9 @@ pub fn decode(all_pieces: [Piece], coded: [CodedPiece]) -> List<Point> {
   placed
 }
 
-fn decode_piece(piece: Piece, coded: CodedPiece, placed: [Point]) -> List<Point> {
+fn decode_piece(piece: Piece, coded: CodedPiece, border: [Point]) -> List<Point> {
   frame = Frame(piece)
-  var recovered = frame.recover(coded.offsets, placed)
+  var recovered = frame.recover(coded.offsets, border)
   for anchors in coded.anchors.chunks(responses_at_once) {
     responses = parallel.map(anchors, anchor => frame.response(anchor.member))
     for at, response in take responses { recovered.pin(anchors[at], response) }

@@ -1,6 +1,7 @@
 // Cuts a mesh at its creases, into pieces that are coded separately.
 part piece_rules
 
+import ./grid { Point }
 import ./mesh { Edge, Triangle, Vertex }
 import ./neighbors { Neighborhood, Role, are_consistent, lists, may_average, suits }
 
@@ -20,6 +21,16 @@ pub data BorderLink { member: Member, vertex: Vertex }
 
 // Offsets say nothing about where a piece with no border is, so it needs an anchor from the start.
 pub fn Piece.is_loose(self) -> Bool { @border.is_empty() }
+
+// Given a point for each vertex of the mesh, these return those of the piece's members, and those
+// at the far ends of its border links. They're all that the piece's coder and decoder get to see.
+pub fn Piece.own_points(self, points: [Point]) -> List<Point> {
+  @vertices.map(vertex => points[vertex])
+}
+
+pub fn Piece.border_points(self, points: [Point]) -> List<Point> {
+  @border.map(link => points[link.vertex])
+}
 
 // Returns junctions, then creases, then surfaces, so that each piece comes after its border.
 pub fn split(vertex_count: Size, triangles: [Triangle], creases: [Edge]) -> List<Piece> {

@@ -41,30 +41,22 @@ pub fn Frame.new(piece: Piece) -> Frame {
   Frame { piece, degrees, solver: Solver(Laplacian(piece.links, ground)) }
 }
 
-// `originals` has a point for each vertex of the whole mesh. With no neighbors, a vertex's offset
-// is zero.
-pub fn Frame.round_offsets(self, originals: [Point], step: Step) -> Offsets {
-  vertices = @piece.vertices
-  var totals = List.filled(vertices.size, [i128(0); 3])
+// `own` and `border` are the piece's original points. With no neighbors, a member's offset is zero.
+pub fn Frame.round_offsets(self, own: [Point], border: [Point], step: Step) -> Offsets {
+  var totals = List.filled(own.size, [i128(0); 3])
   for member, links in @piece.links {
-    for other in links {
-      add_difference(edit totals[member], originals[vertices[member]], originals[vertices[other]])
-    }
+    for other in links { add_difference(edit totals[member], own[member], own[other]) }
   }
 
-  for link in @piece.border {
-    add_difference(
-      edit totals[link.member],
-      originals[vertices[link.member]],
-      originals[link.vertex],
-    )
+  for at, link in @piece.border {
+    add_difference(edit totals[link.member], own[link.member], border[at])
   }
 
   rounded = List.filled_by(totals.size, member => {
     per_axis(axis => count_steps(totals[member][axis], max(@degrees[member], 1), step))
   })
 
-  first_anchor = if @piece.is_loose() { originals[vertices[0]] } else { none }
+  first_anchor = if @piece.is_loose() { own[0] } else { none }
   Offsets { step, rounded, first_anchor }
 }
 
@@ -81,19 +73,18 @@ fn count_steps(total: i128, degree: Int, step: Step) -> StepCount {
 // A piece as the decoder has it, with a point for each member.
 pub type Shape { pub readonly points: List<Point>, bends: List<Bend> = [] }
 
-// Returns the shape that has these offsets. `placed` has a point for each vertex of the whole mesh,
-// of which only the piece's border is read.
-pub fn Frame.recover(self, offsets: Offsets, placed: [Point]) -> Shape {
-  axes = parallel.filled_by(3, axis => @recover_axis(offsets, placed, axis))
+// Returns the shape that has these offsets, and hangs from the border as that was decoded.
+pub fn Frame.recover(self, offsets: Offsets, border: [Point]) -> Shape {
+  axes = parallel.filled_by(3, axis => @recover_axis(offsets, border, axis))
   Shape { points: List.filled_by(@degrees.size, at => per_axis(axis => axes[axis][at])) }
 }
 
-fn Frame.recover_axis(self, offsets: Offsets, placed: [Point], axis: Int) -> List<Coordinate> {
+fn Frame.recover_axis(self, offsets: Offsets, border: [Point], axis: Int) -> List<Coordinate> {
   var load = List.filled_by(@degrees.size, member => {
     shifted(i128(offsets.rounded[member][axis]) * @degrees[member], offsets.step)
   })
 
-  for link in @piece.border { load[link.member] += placed[link.vertex][axis] }
+  for at, link in @piece.border { load[link.member] += border[at][axis] }
   @balance(edit load)
 
   solved = @solver.solve(load)

@@ -3,7 +3,7 @@ import ./pieces
 
 test "offsets, worked by hand" {
   triangle = pieces.split(3, [[0, 1, 2]], [])
-  offsets = Frame(triangle[0]).round_offsets([[0, 0, 9], [100, 0, 9], [0, 30, 9]], 3)
+  offsets = Frame(triangle[0]).round_offsets([[0, 0, 9], [100, 0, 9], [0, 30, 9]], [], 3)
 
   // In steps of 8, from (-50, -15, 0), (100, -15, 0) and (-50, 30, 0).
   expect offsets.rounded == [[-6, -2, 0], [13, -2, 0], [-6, 4, 0]]
@@ -15,7 +15,8 @@ test "the finest step loses nothing" {
   originals = points_of(dome, 0.1)
   for piece in pieces_of(dome) {
     frame = Frame(piece)
-    recovered = frame.recover(frame.round_offsets(originals, finest_step), originals)
+    (own, border) = (piece.own_points(originals), piece.border_points(originals))
+    recovered = frame.recover(frame.round_offsets(own, border, finest_step), border)
     expect recovered.points == piece.vertices.map(vertex => originals[vertex])
   }
 }
@@ -77,9 +78,10 @@ test "anchors are met exactly, by the shape that least squares gives" {
   originals = points_of(dome, 0.1)
   piece = pieces_of(dome).last() else panic("a dome has a surface")
   frame = Frame(piece)
-  offsets = frame.round_offsets(originals, coarsest_step)
+  border = piece.border_points(originals)
+  offsets = frame.round_offsets(piece.own_points(originals), border, coarsest_step)
 
-  var recovered = frame.recover(offsets, originals), anchors = List<Anchor>()
+  var recovered = frame.recover(offsets, border), anchors = List<Anchor>()
   if offsets.first_anchor is some(point) { anchors.push(Anchor { member: 0, point }) }
   for member in [Member(35), 12, 13, 27, 4] {
     anchor = Anchor { member, point: originals[piece.vertices[member]] }
@@ -99,7 +101,7 @@ test "a member can't be anchored twice" {
   originals = points_of(dome, 0.1)
   piece = pieces_of(dome)[0]
   frame = Frame(piece)
-  var recovered = frame.recover(frame.round_offsets(originals, 8), originals)
+  var recovered = frame.recover(frame.round_offsets(piece.own_points(originals), [], 8), [])
   recovered.pin(Anchor { member: 9, point: [1, 2, 3] }, frame.response(9))
 
   member = each(Member(0), Member(9))
