@@ -71,15 +71,36 @@ fn count_steps(total: i128, degree: Int, step: Step) -> StepCount {
 }
 
 // A piece as the decoder has it, with a point for each member.
-pub type Shape { pub readonly points: List<Point>, bends: List<Bend> = [] }
+pub type Shape {
+  pub readonly points: List<Point>,
+  pub readonly first_anchor: Point?,
+  bends: List<Bend> = [],
+}
+  // The shape passes exactly through each of its anchors, and no later bend moves one.
+  claim if @first_anchor is some(point) {
+    @points.get(0) == point and every bend in @bends { bend.shares.get(0) == 0 }
+  }
+  claim every bend in @bends { @points.get(bend.anchor.member) == bend.anchor.point }
+  claim are_independent(@bends, @points.size)
+
+pub spec fn Shape.anchors(self) -> [Anchor] { @bends.map(bend => bend.anchor) }
 
 // Returns the shape that has these offsets, and hangs from the border as that was decoded.
 pub fn Frame.recover(self, offsets: Offsets, border: [Point]) -> Shape {
+  claim if succeeds {
+    result.first_anchor == offsets.first_anchor and result.anchors() == []
+  }
+
   axes = parallel.filled_by(3, axis => @recover_axis(offsets, border, axis))
-  Shape { points: List.filled_by(@degrees.size, at => per_axis(axis => axes[axis][at])) }
+  points = List.filled_by(@degrees.size, at => per_axis(axis => axes[axis][at]))
+  Shape { points, first_anchor: offsets.first_anchor }
 }
 
 fn Frame.recover_axis(self, offsets: Offsets, border: [Point], axis: Int) -> List<Coordinate> {
+  claim if succeeds and offsets.first_anchor is some(point) {
+    @degrees.size > 0 and result.get(0) == point[axis]
+  }
+
   var load = List.filled_by(@degrees.size, member => {
     shifted(i128(offsets.rounded[member][axis]) * @degrees[member], offsets.step)
   })
@@ -126,39 +147,89 @@ pub fn Frame.response(self, pulled: Member) -> List<Int> {
 
 // How far each member moves when an anchor's member moves by 2^share_bits. An i32 has room for 16
 // times that. A bend that needs more is a lever, which would do more harm than good.
-data Bend { member: Member, shares: List<i32> }
+data Bend { anchor: Anchor, shares: List<i32> }
 
 const share_bits = 27
 
+// Each bend moves its own anchor all the way, and the earlier anchors not at all.
+spec fn are_independent(bends: [Bend], size: Int) -> Bool {
+  every at, bend in bends { bend.shares.size == size and spares(bend, bends[..at]) }
+}
+
+spec fn spares(bend: Bend, earlier: [Bend]) -> Bool {
+  bend.shares.get(bend.anchor.member) is some(share)
+    and share == 1 << share_bits
+    and every other in earlier { bend.shares.get(other.anchor.member) == 0 }
+}
+
 // Bends the shape so that it passes through one more anchor. `response` is for the anchor's member.
 pub fn Shape.pin(edit self, anchor: Anchor, take response: List<Int>) {
-  bend = Bend.new(anchor.member, response, @bends)
+  require response.size == @points.size, @first_anchor is none or response[0] == 0
+  claim @first_anchor == old @first_anchor
+  claim if succeeds { @anchors() == (old self).anchors() + [anchor] }
+
+  bend = Bend.new(anchor, response, @bends)
   from = @points[anchor.member]
-  for member, edit point in @points {
-    for axis in 0..3 {
-      moved = point[axis] + share_of(anchor.point[axis] - from[axis], bend.shares[member])
-      point[axis] = Coordinate.of(moved) else fail Unstable {}
-    }
-  }
+  @points = List.filled_by(@points.size, member => {
+    (point, share) = (@points[member], bend.shares[member])
+    [
+      moved(point[0], anchor.point[0] - from[0], share),
+      moved(point[1], anchor.point[1] - from[1], share),
+      moved(point[2], anchor.point[2] - from[2], share),
+    ]
+  })
 
   @bends.push(bend)
 }
 
+inline fn moved(coordinate: Coordinate, distance: Int, share: i32) -> Coordinate {
+  Coordinate.of(coordinate + share_of(distance, share)) else fail Unstable {}
+}
+
 // Takes enough of each earlier bend out of the response to leave that bend's anchor where it is.
-fn Bend.new(member: Member, take response: List<Int>, earlier: [Bend]) -> Bend {
-  for bend in earlier {
-    slip = response[bend.member]
+fn Bend.new(anchor: Anchor, take response: List<Int>, earlier: [Bend]) -> Bend {
+  proved require are_independent(earlier, response.size)
+  claim if succeeds {
+    result.anchor == anchor
+      and result.shares.size == (old response).size
+      and spares(result, earlier)
+  }
+
+  claim if succeeds
+      and (old response).get(0) == 0
+      and every bend in earlier { bend.shares.get(0) == 0 } {
+    result.shares.get(0) == 0
+  }
+
+  spec given = response
+  for done, bend in earlier {
+    invariant response.size == given.size
+    invariant every other in earlier[..done] { response.get(other.anchor.member) == 0 }
+    invariant if given.get(0) == 0 and every other in earlier { other.shares.get(0) == 0 } {
+      response.get(0) == 0
+    }
+
+    spec before = response
+    slip = response[bend.anchor.member]
     for at, edit value in response {
+      invariant response.size == before.size
+      invariant every i in 0..response.size {
+        response[i] == before[i] - if i < at { share_of(slip, bend.shares[i]) } else { 0 }
+      }
+
       value = Int.of(value - share_of(slip, bend.shares[at])) else fail Unstable {}
     }
   }
 
-  travel = response[member]
+  travel = response[anchor.member]
   if travel <= 0 { fail Unstable {} }
   shares = response.map(value => i32.of(shifted(value, share_bits) / travel) else fail Unstable {})
-  Bend { member, shares }
+  Bend { anchor, shares }
 }
 
 inline fn share_of(distance: Int, share: i32) -> i128 {
+  claim if share == 0 { result == 0 }
+  claim if share == 1 << share_bits { result == distance }
+
   shifted(i128(distance) * share, -share_bits)
 }
