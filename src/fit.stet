@@ -1,4 +1,6 @@
 // The encoder's choices for one piece: how finely to round its offsets, and where to anchor it.
+part fit_rules
+
 import ./grid { Point, Radius, exact_squared_distance, squared_distance }
 import ./pieces { Member, Piece }
 import ./shape { Anchor, Frame, Offsets, Shape, Step, coarsest_step, finest_step }
@@ -29,6 +31,10 @@ pub fn fit_piece(
   border: [Point],
   radius: Radius,
 ) -> Fit {
+  claim if succeeds {
+    is_fit(piece, result.coded, border, result.points, targets, radius)
+  }
+
   // A crease is rounded finely enough to need no new anchors, and to leave half of the tolerance to
   // the surfaces that hang from it. So the mesh's greatest error, while it's too great, is always
   // on a surface, and no anchor affects any piece but its own.
@@ -69,6 +75,9 @@ fn halvings_needed(squared_error: i128, limit: Int) -> Int {
 }
 
 fn greatest_squared_error(targets: [Point], points: [Point]) -> i128 {
+  claim points.size == targets.size
+    and every member, target in targets { exact_squared_distance(target, points[member]) <= result }
+
   worst = worst_member(targets, points)
   squared_distance(targets[worst], points[worst])
 }
@@ -80,6 +89,11 @@ fn add_anchors(
   targets: [Point],
   goal: Radius,
 ) -> List<Anchor> {
+  // The list has each anchor that was pinned, in order, and each was due after those before it.
+  claim if succeeds { bent(frame, old recovered, result) == recovered }
+  claim if succeeds { were_due(frame, old recovered, result, targets, goal) }
+  claim if succeeds and are_within(targets, (old recovered).points, goal) { result.is_empty() }
+
   claim before Shape.pin(current, anchor, _) {
     is_worst(anchor.member, targets, current.points) and anchor.point == targets[anchor.member]
   }
@@ -97,6 +111,10 @@ fn add_anchors(
 
   var anchors = List<Anchor>()
   loop {
+    invariant bent(frame, old recovered, anchors) == recovered
+    invariant were_due(frame, old recovered, anchors, targets, goal)
+    invariant anchors.is_empty() or not are_within(targets, (old recovered).points, goal)
+
     worst = worst_member(targets, recovered.points)
     if squared_distance(targets[worst], recovered.points[worst]) <= i128(goal) * goal { break }
     if anchors.size == max_anchors { fail Unstable {} }
@@ -123,11 +141,4 @@ fn worst_member(targets: [Point], points: [Point]) -> Size {
   }
 
   worst
-}
-
-spec fn is_worst(member: Int, targets: [Point], points: [Point]) -> Bool {
-  0 <= member < targets.size and points.size == targets.size and every other, target in targets {
-    exact_squared_distance(target, points[other])
-      <= exact_squared_distance(targets[member], points[member])
-  }
 }

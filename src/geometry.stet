@@ -1,7 +1,7 @@
 // Codes the points of a whole mesh. Pieces that have the same role don't border on each other, so
 // they're worked on side by side.
 import parallel
-import ./fit { CodedPiece, fit_piece }
+import ./fit { CodedPiece, bent, decodes_to, fit_piece }
 import ./grid { Point, Radius }
 import ./pieces { Piece }
 import ./shape { Frame }
@@ -42,11 +42,34 @@ pub fn decode(all_pieces: [Piece], coded: [CodedPiece]) -> List<Point> {
 }
 
 fn decode_piece(piece: Piece, coded: CodedPiece, border: [Point]) -> List<Point> {
+  claim if succeeds { decodes_to(piece, coded, border, result) }
+
+  // Every anchor is met exactly.
+  claim if succeeds and coded.offsets.first_anchor is some(point) { result.get(0) == point }
+  claim if succeeds {
+    every anchor in coded.anchors { result.get(anchor.member) == anchor.point }
+  }
+
   frame = Frame(piece)
   var recovered = frame.recover(coded.offsets, border)
-  for anchors in coded.anchors.chunks(responses_at_once) {
+  spec start = recovered
+  var done = 0
+  while done < coded.anchors.size {
+    invariant 0 <= done <= coded.anchors.size and recovered.first_anchor == start.first_anchor
+    invariant bent(frame, start, coded.anchors[..done]) == recovered
+    invariant recovered.anchors() == coded.anchors[..done]
+
+    anchors = coded.anchors[done..].first_items(responses_at_once)
     responses = parallel.map(anchors, anchor => frame.response(anchor.member))
-    for at, response in take responses { recovered.pin(anchors[at], response) }
+    for at, response in take responses {
+      invariant recovered.first_anchor == start.first_anchor
+      invariant bent(frame, start, coded.anchors[..done + at]) == recovered
+      invariant recovered.anchors() == coded.anchors[..done + at]
+
+      recovered.pin(anchors[at], response)
+    }
+
+    done += anchors.size
   }
 
   recovered.points

@@ -43,6 +43,8 @@ pub fn Frame.new(piece: Piece) -> Frame {
 
 // `own` and `border` are the piece's original points. With no neighbors, a member's offset is zero.
 pub fn Frame.round_offsets(self, own: [Point], border: [Point], step: Step) -> Offsets {
+  claim result.first_anchor == if @piece.is_loose() { own.get(0) } else { none }
+
   var totals = List.filled(own.size, [i128(0); 3])
   for member, links in @piece.links {
     for other in links { add_difference(edit totals[member], own[member], own[other]) }
