@@ -126,7 +126,7 @@ fn decode_body(bytes: [u8], grid: Grid) -> Mesh {
   coded = piece_stream.read(edit body, all_pieces)
   if not body.is_at_end() { fail Damaged {} }
 
-  positions = geometry.decode(all_pieces, coded).map(point => grid.position(point))
+  positions = geometry.decode(all_pieces, coded, vertex_count).map(point => grid.position(point))
   Mesh { positions, triangles, creases }
 }
 

@@ -3,6 +3,7 @@
 part of fit
 
 pub spec fn decodes_to(piece: Piece, coded: CodedPiece, border: [Point], points: [Point]) -> Bool {
+  opaque
   shape_after(piece, coded.offsets, border, coded.anchors) is some(found) and found.points == points
 }
 

@@ -1,9 +1,12 @@
 // Codes the points of a whole mesh. Pieces that have the same role don't border on each other, so
 // they're worked on side by side.
+part geometry_rules
+
 import parallel
-import ./fit { CodedPiece, bent, decodes_to, fit_piece }
+import ./fit { CodedPiece, Fit, bent, decodes_to, fit_piece, is_fit }
 import ./grid { Point, Radius }
-import ./pieces { Piece }
+import ./neighbors { lists }
+import ./pieces { Piece, border_of, has_no_repeats, is_cut, own_of }
 import ./shape { Frame }
 
 // How many anchors' responses the decoder works out side by side, and so holds in memory.
@@ -11,34 +14,90 @@ const responses_at_once = 8
 
 // Returns a code for each piece, from which every point decodes to within `radius` of its original.
 pub fn encode(all_pieces: [Piece], originals: [Point], radius: Radius) -> List<CodedPiece> {
+  proved require is_cut(all_pieces, originals.size)
+  claim if succeeds {
+    any points: List<Point> {
+      points.size == originals.size and is_encoding(all_pieces, result, points, originals, radius)
+    }
+  }
+
   var coded = List<CodedPiece>(), placed = unplaced(originals.size)
-  for stage in all_pieces.chunks_by(piece => piece.role) {
+  while coded.size < all_pieces.size {
+    invariant placed.size == originals.size and coded.size <= all_pieces.size
+    invariant every done, code in coded {
+      is_encoded(all_pieces[done], code, placed, originals, radius)
+    }
+
+    start = coded.size
+    stage = stage_at(all_pieces, start)
     fits = parallel.map(stage, piece => {
       (targets, original_border) = (piece.own_points(originals), piece.border_points(originals))
       fit_piece(piece, targets, original_border, piece.border_points(placed), radius)
     })
 
-    for at, fitted in take fits {
-      place(stage[at], fitted.points, edit placed)
-      coded.push(fitted.coded)
+    spec at_start = placed
+    for at, found in take fits {
+      invariant placed.size == originals.size and coded.size == start + at
+      invariant every done, code in coded {
+        is_encoded(all_pieces[done], code, placed, originals, radius)
+      }
+
+      invariant every piece in stage { border_of(piece, placed) == border_of(piece, at_start) }
+
+      spec before = placed
+      place(stage[at], found.points, edit placed)
+      proof stays_put(all_pieces, start + at, before, placed)
+      coded.push(found.coded)
     }
   }
 
+  prove is_encoding(all_pieces, coded, placed, originals, radius)
   coded
 }
 
-pub fn decode(all_pieces: [Piece], coded: [CodedPiece]) -> List<Point> {
-  var placed = unplaced(all_pieces.sum(piece => piece.vertices.size)), done = 0
-  for stage in all_pieces.chunks_by(piece => piece.role) {
+pub fn decode(all_pieces: [Piece], coded: [CodedPiece], vertex_count: Size) -> List<Point> {
+  require coded.size == all_pieces.size
+  proved require is_cut(all_pieces, vertex_count)
+  claim if succeeds {
+    result.size == vertex_count and is_decoding(all_pieces, coded, result)
+  }
+
+  var placed = unplaced(vertex_count), start = 0
+  while start < all_pieces.size {
+    invariant placed.size == vertex_count and 0 <= start <= all_pieces.size
+    invariant every done in 0..start { is_decoded(all_pieces[done], coded[done], placed) }
+
+    stage = stage_at(all_pieces, start)
     decoded = parallel.filled_by(stage.size, at => {
-      decode_piece(stage[at], coded[done + at], stage[at].border_points(placed))
+      decode_piece(stage[at], coded[start + at], stage[at].border_points(placed))
     })
 
-    for at, points in decoded { place(stage[at], points, edit placed) }
-    done += stage.size
+    spec at_start = placed
+    prove every at, points in decoded {
+      decodes_to(stage[at], coded[start + at], border_of(stage[at], at_start), points)
+    }
+
+    for at, points in decoded {
+      invariant placed.size == vertex_count
+      invariant every done in 0..start + at { is_decoded(all_pieces[done], coded[done], placed) }
+      invariant every piece in stage { border_of(piece, placed) == border_of(piece, at_start) }
+
+      spec before = placed
+      place(stage[at], points, edit placed)
+      proof stays_put(all_pieces, start + at, before, placed)
+      prove is_decoded(all_pieces[start + at], coded[start + at], placed)
+    }
+
+    start += stage.size
   }
 
   placed
+}
+
+// Returns the piece at `start`, and those after it that have the same role.
+fn stage_at(all_pieces: [Piece], start: Size) -> [Piece] {
+  rest = all_pieces[start..]
+  rest[..rest.find_where(piece => piece.role != rest[0].role) else rest.size]
 }
 
 fn decode_piece(piece: Piece, coded: CodedPiece, border: [Point]) -> List<Point> {
@@ -78,5 +137,9 @@ fn decode_piece(piece: Piece, coded: CodedPiece, border: [Point]) -> List<Point>
 fn unplaced(count: Size) -> List<Point> { List.filled(count, [0, 0, 0]) }
 
 fn place(piece: Piece, points: [Point], edit placed: [Point]) {
+  require points.size == piece.vertices.size
+  proved require has_no_repeats(piece.vertices, placed.size)
+  claim own_of(piece, placed) == points and differ_only_in(piece, old placed, placed)
+
   for member, vertex in piece.vertices { placed[vertex] = points[member] }
 }

@@ -12,7 +12,7 @@ test "decoding after each anchor shows that the next went to the mesh's greatest
 
   var so_far = coded.map(piece => CodedPiece { offsets: piece.offsets, anchors: [] })
   loop {
-    decoded = decode(all_pieces, so_far)
+    decoded = decode(all_pieces, so_far, originals.size)
     errors = List.filled_by(decoded.size, at => squared_distance(decoded[at], originals[at]))
     worst = errors.find_max_by(error => error) else panic("the dome has vertices")
     if errors[worst] <= radius * radius { break }
@@ -36,8 +36,8 @@ test "denting one side of a crease changes nothing on the crease or beyond it" {
     dented[vertex][2] -= 70_001 * (vertex % 7)
   }
 
-  before = decode(all_pieces, encode(all_pieces, originals, radius))
-  after = decode(all_pieces, encode(all_pieces, dented, radius))
+  before = decode(all_pieces, encode(all_pieces, originals, radius), originals.size)
+  after = decode(all_pieces, encode(all_pieces, dented, radius), originals.size)
   expect before != after
   expect before[25 * rest.0..25 * rest.1] == after[25 * rest.0..25 * rest.1]
 }

@@ -55,6 +55,16 @@ pub spec fn respects_creases(piece: Piece, triangles: [Triangle], creases: [Edge
     }
 }
 
+pub spec fn own_of(piece: Piece, points: [Point]) -> [Point] {
+  piece.vertices.map(vertex => point_at(points, vertex))
+}
+
+pub spec fn border_of(piece: Piece, points: [Point]) -> [Point] {
+  piece.border.map(link => point_at(points, link.vertex))
+}
+
+spec fn point_at(points: [Point], vertex: Int) -> Point { points.get(vertex) else [0, 0, 0] }
+
 // The rest says how far `split` has got.
 
 // The piece is connected by neighbors, and all of its links so far are to neighbors.

@@ -25,10 +25,14 @@ pub fn Piece.is_loose(self) -> Bool { @border.is_empty() }
 // Given a point for each vertex of the mesh, these return those of the piece's members, and those
 // at the far ends of its border links. They're all that the piece's coder and decoder get to see.
 pub fn Piece.own_points(self, points: [Point]) -> List<Point> {
+  claim result == own_of(self, points)
+
   @vertices.map(vertex => points[vertex])
 }
 
 pub fn Piece.border_points(self, points: [Point]) -> List<Point> {
+  claim result == border_of(self, points)
+
   @border.map(link => points[link.vertex])
 }
 

@@ -1,0 +1,68 @@
+// What's proved of a whole mesh's code. None of this runs.
+part of geometry
+
+// Each piece has the points that its own code gives it, when it hangs from its border.
+pub spec fn is_decoding(all_pieces: [Piece], coded: [CodedPiece], points: [Point]) -> Bool {
+  coded.size == all_pieces.size
+    and every at, piece in all_pieces { is_decoded(piece, coded[at], points) }
+}
+
+spec fn is_decoded(piece: Piece, coded: CodedPiece, points: [Point]) -> Bool {
+  decodes_to(piece, coded, border_of(piece, points), own_of(piece, points))
+}
+
+// Each piece has the code that `fit_piece` chose, going by that piece and its border alone.
+pub spec fn is_encoding(
+  all_pieces: [Piece],
+  coded: [CodedPiece],
+  points: [Point],
+  originals: [Point],
+  radius: Radius,
+) -> Bool {
+  coded.size == all_pieces.size
+    and every at, piece in all_pieces { is_encoded(piece, coded[at], points, originals, radius) }
+}
+
+spec fn is_encoded(
+  piece: Piece,
+  coded: CodedPiece,
+  points: [Point],
+  originals: [Point],
+  radius: Radius,
+) -> Bool {
+  (own, border) = (own_of(piece, points), border_of(piece, points))
+  targets = own_of(piece, originals)
+  is_fit(piece, coded, border, own, targets, radius)
+    and fitted(piece, targets, border_of(piece, originals), border, radius) is some(found)
+    and found.coded == coded
+}
+
+fn fitted(
+  piece: Piece,
+  targets: [Point],
+  original_border: [Point],
+  border: [Point],
+  radius: Radius,
+) -> Fit? {
+  fit_piece(piece, targets, original_border, border, radius) catch _ { return none }
+}
+
+// Placing a piece disturbs no earlier one, nor the border of any up to the end of its own stage.
+proof fn stays_put(all_pieces: [Piece], placing: Int, before: [Point], after: [Point]) {
+  require is_cut(all_pieces, before.size), 0 <= placing < all_pieces.size
+  require differ_only_in(all_pieces[placing], before, after)
+  claim every at in 0..placing {
+    own_of(all_pieces[at], after) == own_of(all_pieces[at], before)
+  }
+
+  claim every piece in all_pieces {
+    if Int(piece.role) <= Int(all_pieces[placing].role) {
+      border_of(piece, after) == border_of(piece, before)
+    }
+  }
+}
+
+spec fn differ_only_in(piece: Piece, before: [Point], after: [Point]) -> Bool {
+  after.size == before.size
+    and every vertex, point in before { lists(piece.vertices, vertex) or after[vertex] == point }
+}
