@@ -1,12 +1,13 @@
 // Codes the points of a whole mesh. Pieces that have the same role don't border on each other, so
 // they're worked on side by side.
-part geometry_rules
+part geometry_promises, geometry_rules
 
 import parallel
 import ./fit { CodedPiece, Fit, bent, decodes_to, fit_piece, is_fit }
 import ./grid { Point, Radius }
-import ./neighbors { lists }
-import ./pieces { Piece, border_of, has_no_repeats, is_cut, own_of }
+import ./mesh { Edge, Triangle }
+import ./neighbors { is_on_crease, lists, share_a_triangle }
+import ./pieces { Piece, border_of, has_no_repeats, is_cut, own_of, respects_creases }
 import ./shape { Frame }
 
 // How many anchors' responses the decoder works out side by side, and so holds in memory.
@@ -15,10 +16,9 @@ const responses_at_once = 8
 // Returns a code for each piece, from which every point decodes to within `radius` of its original.
 pub fn encode(all_pieces: [Piece], originals: [Point], radius: Radius) -> List<CodedPiece> {
   proved require is_cut(all_pieces, originals.size)
-  claim if succeeds {
-    any points: List<Point> {
-      points.size == originals.size and is_encoding(all_pieces, result, points, originals, radius)
-    }
+  claim if succeeds { result.size == all_pieces.size }
+  claim if succeeds and decode(all_pieces, result, originals.size) returns points {
+    is_encoding(all_pieces, result, points, originals, radius)
   }
 
   var coded = List<CodedPiece>(), placed = unplaced(originals.size)
@@ -52,6 +52,13 @@ pub fn encode(all_pieces: [Piece], originals: [Point], radius: Radius) -> List<C
   }
 
   prove is_encoding(all_pieces, coded, placed, originals, radius)
+  prove is_decoding(all_pieces, coded, placed)
+  prove every points: List<Point> {
+    if points.size == placed.size and is_decoding(all_pieces, coded, points) { points == placed }
+  } by {
+    decodings_agree(all_pieces, coded, coded, points, placed, 3)
+  }
+
   coded
 }
 

@@ -66,3 +66,50 @@ spec fn differ_only_in(piece: Piece, before: [Point], after: [Point]) -> Bool {
   after.size == before.size
     and every vertex, point in before { lists(piece.vertices, vertex) or after[vertex] == point }
 }
+
+// Two codes that agree on the pieces of the first few roles give those pieces the same points, and
+// so give the same borders to the next role too.
+proof fn decodings_agree(
+  all_pieces: [Piece],
+  a_code: [CodedPiece],
+  b_code: [CodedPiece],
+  a: [Point],
+  b: [Point],
+  roles: Int,
+) {
+  require is_cut(all_pieces, a.size), b.size == a.size, roles >= 0
+  require is_decoding(all_pieces, a_code, a), is_decoding(all_pieces, b_code, b)
+  require every at, piece in all_pieces {
+    if Int(piece.role) < roles { a_code[at] == b_code[at] }
+  }
+
+  decreases roles
+  claim every piece in all_pieces {
+    if Int(piece.role) < roles {
+      every vertex in piece.vertices { a[vertex] == b[vertex] }
+    }
+  }
+
+  claim every piece in all_pieces {
+    if Int(piece.role) <= roles { border_of(piece, a) == border_of(piece, b) }
+  }
+
+  if roles > 0 {
+    decodings_agree(all_pieces, a_code, b_code, a, b, roles - 1)
+    prove every piece in all_pieces {
+      if Int(piece.role) < roles { own_of(piece, a) == own_of(piece, b) }
+    }
+  }
+
+  prove every piece in all_pieces {
+    if Int(piece.role) < roles {
+      every vertex in piece.vertices { a[vertex] == b[vertex] }
+    }
+  }
+
+  prove every piece in all_pieces {
+    if Int(piece.role) <= roles {
+      every link in piece.border { a[link.vertex] == b[link.vertex] }
+    }
+  }
+}
