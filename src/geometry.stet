@@ -3,12 +3,12 @@
 part geometry_promises, geometry_rules
 
 import parallel
-import ./fit { CodedPiece, Fit, bent, decodes_to, fit_piece, is_fit }
-import ./grid { Point, Radius }
+import ./fit { CodedPiece, Fit, are_within, bent, decodes_to, fit_piece, is_due, is_fit }
+import ./grid { Point, Radius, exact_squared_distance }
 import ./mesh { Edge, Triangle }
-import ./neighbors { is_on_crease, lists, share_a_triangle }
-import ./pieces { Piece, border_of, has_no_repeats, is_cut, own_of, respects_creases }
-import ./shape { Frame }
+import ./neighbors { Role, is_on_crease, lists, share_a_triangle }
+import ./pieces { Piece, border_of, has_no_repeats, is_cut, own_of, point_at, respects_creases }
+import ./shape { Anchor, Frame }
 
 // How many anchors' responses the decoder works out side by side, and so holds in memory.
 const responses_at_once = 8

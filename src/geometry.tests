@@ -1,11 +1,20 @@
-import ./fixtures { creased_dome, pieces_of, points_of, uneven_dome }
+import ./fixtures { Layout, creased_dome, creases_for, pieces_of, points_of, uneven_dome }
 import ./grid { squared_distance }
+import ./mesh { Mesh }
 
 // This is the radius at which the step is coarsest, so even small meshes need anchors.
 const radius = 16_384
 
 test "decoding after each anchor shows that the next went to the mesh's greatest error" {
-  dome = each(uneven_dome(30), creased_dome(40))
+  expect_anchors_at_greatest_errors(each(uneven_dome(30), creased_dome(40)))
+}
+
+test "the same is true around junctions, closed loops and the end of a crease" {
+  creases = creases_for(each(Layout.cross, :spoked_ring, :half), 48)
+  expect_anchors_at_greatest_errors(Mesh { ..uneven_dome(48), creases })
+}
+
+fn expect_anchors_at_greatest_errors(dome: Mesh) {
   (all_pieces, originals) = (pieces_of(dome), points_of(dome, 0.1))
   coded = encode(all_pieces, originals, radius)
   expect coded.sum(piece => piece.anchors.size) >= 3

@@ -63,7 +63,119 @@ spec fn agree_where(is_marked: [Bool], a: [Point], b: [Point]) -> Bool {
   every vertex, is_in in is_marked { not is_in or a.get(vertex) == b.get(vertex) }
 }
 
+// Take the anchors that were chosen, up to any point in each piece's list, and decode with just
+// those. If the whole mesh's greatest error is then too great, the next anchor of its piece goes to
+// it, or to a vertex that ties with it. If it isn't, there are no more anchors.
+pub proof fn next_anchor_goes_to_greatest_error(
+  all_pieces: [Piece],
+  originals: [Point],
+  radius: Radius,
+  so_far: [CodedPiece],
+) {
+  require is_cut(all_pieces, originals.size), so_far.size == all_pieces.size
+  claim if encode(all_pieces, originals, radius) returns coded
+      and is_partway(so_far, coded)
+      and decode(all_pieces, coded, originals.size) returns _
+      and decode(all_pieces, so_far, originals.size) returns points {
+    every at, piece in all_pieces {
+      next = coded[at].anchors.get(so_far[at].anchors.size)
+      is_next(next, piece, originals, points, radius)
+    }
+  }
+
+  if encode(all_pieces, originals, radius) returns coded
+      and is_partway(so_far, coded)
+      and decode(all_pieces, coded, originals.size) returns finished
+      and decode(all_pieces, so_far, originals.size) returns points {
+    prove every at, piece in all_pieces {
+      is_encoded(piece, coded[at], finished, originals, radius)
+    }
+
+    decodings_agree(all_pieces, coded, so_far, finished, points, Int(Role.surface))
+    prove every at, piece in all_pieces {
+      is_next(coded[at].anchors.get(so_far[at].anchors.size), piece, originals, points, radius)
+    } by {
+      next_in_piece(piece, coded[at], so_far[at], originals, finished, points, radius)
+    }
+  }
+}
+
+spec fn is_partway(so_far: [CodedPiece], coded: [CodedPiece]) -> Bool {
+  so_far.size == coded.size and every at, code in so_far {
+    code.offsets == coded[at].offsets and code.anchors.is_prefix_of(coded[at].anchors)
+  }
+}
+
+// A piece has a next anchor just if one of its vertices is too far out. That anchor puts one back
+// in its place, and if the piece has the mesh's greatest error, no vertex anywhere is further out.
+spec fn is_next(
+  next: Anchor?,
+  piece: Piece,
+  originals: [Point],
+  points: [Point],
+  radius: Int,
+) -> Bool {
+  anchor = next else return every vertex in piece.vertices {
+    error_at(vertex, originals, points) <= radius * radius
+  }
+
+  anchored = piece.vertices.get(anchor.member) else return false
+  originals.get(anchored) == anchor.point
+    and error_at(anchored, originals, points) > radius * radius
+    and if any vertex in piece.vertices { is_furthest_out(vertex, originals, points) } {
+      is_furthest_out(anchored, originals, points)
+    }
+}
+
+spec fn is_furthest_out(vertex: Int, originals: [Point], points: [Point]) -> Bool {
+  every other in 0..originals.size {
+    error_at(other, originals, points) <= error_at(vertex, originals, points)
+  }
+}
+
+spec fn error_at(vertex: Int, originals: [Point], points: [Point]) -> Int {
+  exact_squared_distance(point_at(originals, vertex), point_at(points, vertex))
+}
+
 // The rest are steps toward those.
+
+proof fn next_in_piece(
+  piece: Piece,
+  coded: CodedPiece,
+  so_far: CodedPiece,
+  originals: [Point],
+  finished: [Point],
+  points: [Point],
+  radius: Radius,
+) {
+  require every vertex in piece.vertices { vertex < originals.size }
+  require is_fit(
+    piece,
+    coded,
+    border_of(piece, points),
+    own_of(piece, finished),
+    own_of(piece, originals),
+    radius,
+  )
+  require is_decoded(piece, so_far, points)
+  require so_far.offsets == coded.offsets, so_far.anchors.is_prefix_of(coded.anchors)
+  claim is_next(coded.anchors.get(so_far.anchors.size), piece, originals, points, radius)
+
+  (targets, own) = (own_of(piece, originals), own_of(piece, points))
+  prove every member, vertex in piece.vertices {
+    error_at(vertex, originals, points) == exact_squared_distance(targets[member], own[member])
+  }
+
+  if coded.anchors.get(so_far.anchors.size) is some(anchor) {
+    prove coded.anchors[..so_far.anchors.size] == so_far.anchors
+    prove is_due(anchor, targets, own, radius)
+  } else {
+    prove so_far == coded
+    prove own == own_of(piece, finished)
+    prove (radius / 2) * (radius / 2) <= radius * radius
+    prove are_within(targets, own, radius)
+  }
+}
 
 // If one of the piece's vertices is marked, so are all of them and its border.
 spec fn is_all_or_none(piece: Piece, is_marked: [Bool]) -> Bool {

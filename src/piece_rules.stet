@@ -63,7 +63,7 @@ pub spec fn border_of(piece: Piece, points: [Point]) -> [Point] {
   piece.border.map(link => point_at(points, link.vertex))
 }
 
-spec fn point_at(points: [Point], vertex: Int) -> Point { points.get(vertex) else [0, 0, 0] }
+pub spec fn point_at(points: [Point], vertex: Int) -> Point { points.get(vertex) else [0, 0, 0] }
 
 // The rest says how far `split` has got.
 
