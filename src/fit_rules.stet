@@ -19,6 +19,10 @@ pub spec fn shape_after(
 }
 
 pub spec fn bent(frame: Frame, start: Shape, anchors: [Anchor]) -> Shape? {
+  claim if result is some(found) {
+    found.first_anchor == start.first_anchor and found.anchors() == start.anchors() + anchors
+  }
+
   anchor = anchors.last() else return start
   pinned(frame, try bent(frame, start, anchors[..anchors.size - 1]), anchor)
 }
@@ -31,6 +35,12 @@ fn pinned(frame: Frame, before: Shape, anchor: Anchor) -> Shape? {
   var after = copy before
   after.pin(anchor, frame.response(anchor.member)) catch _ { return none }
   after
+}
+
+pub proof fn anchors_are_met(piece: Piece, coded: CodedPiece, border: [Point], points: [Point]) {
+  require decodes_to(piece, coded, border, points)
+  claim if coded.offsets.first_anchor is some(point) { points.get(0) == point }
+  claim every anchor in coded.anchors { points.get(anchor.member) == anchor.point }
 }
 
 // The code brings the piece to `points`, which are close enough, by the anchors that the rule

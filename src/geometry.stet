@@ -3,7 +3,9 @@
 part geometry_promises, geometry_rules
 
 import parallel
-import ./fit { CodedPiece, Fit, are_within, bent, decodes_to, fit_piece, is_due, is_fit }
+import ./fit {
+  CodedPiece, Fit, anchors_are_met, are_within, bent, decodes_to, fit_piece, is_due, is_fit,
+}
 import ./grid { Point, Radius, exact_squared_distance }
 import ./mesh { Edge, Triangle }
 import ./neighbors { Role, is_on_crease, lists, share_a_triangle }
@@ -110,27 +112,18 @@ fn stage_at(all_pieces: [Piece], start: Size) -> [Piece] {
 fn decode_piece(piece: Piece, coded: CodedPiece, border: [Point]) -> List<Point> {
   claim if succeeds { decodes_to(piece, coded, border, result) }
 
-  // Every anchor is met exactly.
-  claim if succeeds and coded.offsets.first_anchor is some(point) { result.get(0) == point }
-  claim if succeeds {
-    every anchor in coded.anchors { result.get(anchor.member) == anchor.point }
-  }
-
   frame = Frame(piece)
   var recovered = frame.recover(coded.offsets, border)
   spec start = recovered
   var done = 0
   while done < coded.anchors.size {
-    invariant 0 <= done <= coded.anchors.size and recovered.first_anchor == start.first_anchor
+    invariant 0 <= done <= coded.anchors.size
     invariant bent(frame, start, coded.anchors[..done]) == recovered
-    invariant recovered.anchors() == coded.anchors[..done]
 
     anchors = coded.anchors[done..].first_items(responses_at_once)
     responses = parallel.map(anchors, anchor => frame.response(anchor.member))
     for at, response in take responses {
-      invariant recovered.first_anchor == start.first_anchor
       invariant bent(frame, start, coded.anchors[..done + at]) == recovered
-      invariant recovered.anchors() == coded.anchors[..done + at]
 
       recovered.pin(anchors[at], response)
     }

@@ -137,6 +137,41 @@ spec fn error_at(vertex: Int, originals: [Point], points: [Point]) -> Int {
   exact_squared_distance(point_at(originals, vertex), point_at(points, vertex))
 }
 
+// Every vertex decodes to within the radius, one on a crease to within half of it, and an anchored
+// one to exactly where it was.
+pub proof fn vertices_are_held(all_pieces: [Piece], originals: [Point], radius: Radius) {
+  require is_cut(all_pieces, originals.size)
+  claim if encode(all_pieces, originals, radius) returns coded
+      and decode(all_pieces, coded, originals.size) returns points {
+    every at, piece in all_pieces { is_held(piece, coded[at], originals, points, radius) }
+  }
+
+  if encode(all_pieces, originals, radius) returns coded
+      and decode(all_pieces, coded, originals.size) returns points {
+    prove every at, piece in all_pieces {
+      is_held(piece, coded[at], originals, points, radius)
+    } by {
+      prove is_encoded(piece, coded[at], points, originals, radius)
+      anchors_are_met(piece, coded[at], border_of(piece, points), own_of(piece, points))
+    }
+  }
+}
+
+spec fn is_held(
+  piece: Piece,
+  coded: CodedPiece,
+  originals: [Point],
+  points: [Point],
+  radius: Int,
+) -> Bool {
+  limit = if piece.role is :surface { radius } else { radius / 2 }
+  every member, vertex in piece.vertices {
+    is_anchored = (member == 0 and piece.is_loose())
+      or any anchor in coded.anchors { anchor.member == member }
+    error_at(vertex, originals, points) <= if is_anchored { 0 } else { limit * limit }
+  }
+}
+
 // The rest are steps toward those.
 
 proof fn next_in_piece(
