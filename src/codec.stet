@@ -6,11 +6,12 @@
 //             creases and the pieces
 //   4 bytes   the CRC-32 of all that, little-endian
 import crc
+import ./fit { CodedPiece }
 import ./geometry
 import ./grid { Grid, Point, Tolerance }
-import ./mesh { Edge, Mesh, Position, Vertex }
+import ./mesh { Edge, Mesh, Position, Triangle, Vertex }
 import ./piece_stream
-import ./pieces
+import ./pieces { Piece, is_cut }
 import ./range_coder { Damaged, Decoder, Encoder, NumberModel, max_bits_per_byte }
 import ./triangle_stream
 
@@ -40,12 +41,43 @@ pub DecodeError is Shown {
   }
 }
 
+// What a panel file holds, before any shape is worked out from it.
+type Contents {
+  grid: Grid,
+  vertex_count: Size,
+  triangles: List<Triangle>,
+  creases: List<Edge>,
+  all_pieces: List<Piece>,
+  coded: List<CodedPiece>,
+}
+  // The decoder cuts the mesh at the very creases that it returns.
+  claim @all_pieces == pieces.split(@vertex_count, @triangles, @creases)
+  claim is_cut(@all_pieces, @vertex_count)
+
 pub data Encoded { bytes: List<u8>, decoded: Mesh, anchor_count: Size }
 
 pub fn encode(original: Mesh, tolerance: Tolerance) -> Encoded fails EncodeError {
   // These hold because the bytes are decoded and checked before they're returned.
   claim if succeeds { identical(decode(result.bytes), result.decoded) }
   claim if succeeds { is_faithful(original, result.decoded, tolerance) }
+
+  // So do these. The file has just the offsets and anchors that were chosen, and each anchored
+  // vertex decodes to within a ten-thousandth of the tolerance.
+  claim if succeeds {
+    (saved, own_grid) = (read_contents(result.bytes), Grid(tolerance))
+    saved.coded == geometry.encode(
+      saved.all_pieces,
+      snap_all(own_grid, original.positions),
+      own_grid.radius(),
+    )
+  }
+
+  claim if succeeds {
+    every vertex in read_contents(result.bytes).anchored_vertices() {
+      (result.decoded.positions[vertex] - original.positions[vertex]).length()
+        <= tolerance / 10_000.0
+    }
+  }
 
   grid = Grid(tolerance)
   points = snap_all(grid, original.positions)
@@ -62,12 +94,19 @@ pub fn encode(original: Mesh, tolerance: Tolerance) -> Encoded fails EncodeError
   piece_stream.write(edit body, all_pieces, coded)
   bytes = wrap_body(tolerance, body.finish())
 
-  decoded = decode(bytes) catch _ { panic("the encoder's own output doesn't decode") }
+  saved = read_contents(bytes) catch _ { panic("the encoder's own output can't be read") }
+  if saved.coded != coded { panic("the file doesn't have the code that was chosen") }
+
+  decoded = saved.to_mesh() catch _ { panic("the encoder's own output doesn't decode") }
   if not is_faithful(original, decoded, tolerance) { panic("the decoded mesh isn't faithful") }
 
-  anchor_count =
-    all_pieces.count(piece => piece.is_loose()) + coded.sum(piece => piece.anchors.size)
-  Encoded { bytes, decoded, anchor_count }
+  anchored = saved.anchored_vertices()
+  for vertex in anchored {
+    error = (decoded.positions[vertex] - original.positions[vertex]).length()
+    if not error <= tolerance / 10_000.0 { panic("an anchor doesn't hold its vertex") }
+  }
+
+  Encoded { bytes, decoded, anchor_count: anchored.size }
 }
 
 pub fn is_faithful(original: Mesh, decoded: Mesh, tolerance: Tolerance) -> Bool {
@@ -100,18 +139,18 @@ fn wrap_body(tolerance: F64, body: [u8]) -> List<u8> {
   bytes
 }
 
-pub fn decode(bytes: [u8]) -> Mesh fails DecodeError {
+pub fn decode(bytes: [u8]) -> Mesh fails DecodeError { read_contents(bytes).to_mesh() }
+
+fn read_contents(bytes: [u8]) -> Contents fails DecodeError {
   if not bytes.starts_with(signature) { fail :not_a_panel }
   end = bytes.size - checksum_size
   if end < header_size or crc.crc32(0, bytes[..end]) != bytes.load_le32(end) { fail :damaged }
 
   tolerance = Tolerance.of(F64.from_bits(bytes.load_le64(signature.size))) else fail :damaged
-
-  // The encoder never writes a piece that's unstable, so one of those is damage too.
-  decode_body(bytes[header_size..end], Grid(tolerance)) catch _ { fail :damaged }
+  read_body(bytes[header_size..end], Grid(tolerance)) catch _ { fail :damaged }
 }
 
-fn decode_body(bytes: [u8], grid: Grid) -> Mesh {
+fn read_body(bytes: [u8], grid: Grid) -> Contents {
   var body = Decoder(bytes), counts = NumberModel()
 
   // Everything that's counted takes at least a bit, so a false count is caught before it's used.
@@ -126,8 +165,27 @@ fn decode_body(bytes: [u8], grid: Grid) -> Mesh {
   coded = piece_stream.read(edit body, all_pieces)
   if not body.is_at_end() { fail Damaged {} }
 
-  positions = geometry.decode(all_pieces, coded, vertex_count).map(point => grid.position(point))
-  Mesh { positions, triangles, creases }
+  Contents { grid, vertex_count, triangles, creases, all_pieces, coded }
+}
+
+fn Contents.to_mesh(self) -> Mesh fails DecodeError {
+  // The encoder never writes a piece that's unstable, so one of those is damage too.
+  points = geometry.decode(@all_pieces, @coded, @vertex_count) catch _ { fail :damaged }
+  Mesh {
+    positions: points.map(point => @grid.position(point)),
+    triangles: @triangles,
+    creases: @creases,
+  }
+}
+
+fn Contents.anchored_vertices(self) -> List<Vertex> {
+  var anchored = List<Vertex>()
+  for at, piece in @all_pieces {
+    if piece.is_loose() { anchored.push(piece.vertices[0]) }
+    for anchor in @coded[at].anchors { anchored.push(piece.vertices[anchor.member]) }
+  }
+
+  anchored
 }
 
 // Creases mostly come in chains, so each end is stored as a jump from the end before it.

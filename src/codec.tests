@@ -46,6 +46,29 @@ test "an empty mesh, and one that spans the whole grid, come back" {
   expect encode(Mesh { positions: [far / 2, far], triangles: [] }, 0.9) fails :out_of_reach(1)
 }
 
+// The grid is coarsest beside the tolerance at a power of ten, and floats are coarsest far out.
+test "in a decoded file, each anchor is within a ten-thousandth of the tolerance" {
+  (tolerance, scale) =
+    each((0.01, 1.0), (0.016_4, 1.0), (0.099_999_9, 5.0), (1e-30, 1e-28), (1e30, 1e32))
+  shift = vec3(0.999, -0.999, 0.5) * each(0.0, 1e9) * tolerance
+  dome = uneven_dome(24)
+  positions = dome.positions.map(position => position * scale + shift)
+  encoded = encode(
+    Mesh { ..dome, positions, creases: creases_for(each(Layout.plain, :half), 24) },
+    tolerance,
+  )
+
+  // One anchor is there from the start, and the rest were added where the shape wandered.
+  anchored = read_contents(encoded.bytes).anchored_vertices()
+  expect anchored.size > 1 and anchored.size == encoded.anchor_count
+
+  decoded = decode(encoded.bytes)
+  for vertex in anchored {
+    (was, now) = (positions[vertex], decoded.positions[vertex])
+    expect (now.x - was.x).hypot(now.y - was.y).hypot(now.z - was.z) <= tolerance / 10_000.0
+  }
+}
+
 // Dents the vertices that `is_dented` picks by column and row, on a dome of 16 by 16 cells, and
 // expects that they alone change in the decoded file.
 fn expect_dent_to_stay(layout: Layout, is_dented: fn(Int, Int) -> Bool) {

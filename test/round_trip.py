@@ -4,6 +4,7 @@ decimal arithmetic."""
 import math
 import os
 import random
+import re
 import struct
 import subprocess
 import zlib
@@ -15,7 +16,10 @@ random.seed(1)
 
 
 def run(arguments):
-    subprocess.run([os.environ["PROGRAM"], *arguments.split()], check=True)
+    """Returns what the program printed on standard error."""
+    done = subprocess.run([os.environ["PROGRAM"], *arguments.split()], capture_output=True)
+    assert done.returncode == 0, done
+    return done.stderr.decode()
 
 
 def read_obj(name):
@@ -54,14 +58,18 @@ def write_fan(name, blades):
 
 
 def check_round_trip(name, tolerance, max_bits_per_vertex, options=""):
-    run(f"encode {name} -t {tolerance} -o coded.sbp {options}")
+    summary = run(f"encode {name} -t {tolerance} -o coded.sbp {options}")
     run("decode coded.sbp -o decoded.obj")
     original, decoded = read_obj(name), read_obj("decoded.obj")
     assert decoded["f"] == original["f"] and decoded["l"] == original["l"], name
     assert len(decoded["v"]) == len(original["v"]), name
+    precise_count = 0
     for was, now in zip(original["v"], decoded["v"]):
         squared_error = sum((Decimal(a) - Decimal(b)) ** 2 for a, b in zip(was, now))
         assert squared_error <= Decimal(tolerance) ** 2, (name, was, now)
+        precise_count += squared_error <= (Decimal(tolerance) / 10_000) ** 2
+    anchor_count = int(re.search(r"([0-9,]+) anchor", summary)[1].replace(",", ""))
+    assert precise_count >= anchor_count > 0, (name, precise_count, anchor_count)
     assert 8 * os.path.getsize("coded.sbp") <= max_bits_per_vertex * len(original["v"]), name
 
 
