@@ -8,6 +8,7 @@ import re
 import struct
 import subprocess
 import zlib
+from collections import Counter
 from decimal import Decimal, getcontext
 from pathlib import Path
 
@@ -74,16 +75,20 @@ def check_round_trip(name, tolerance, max_bits_per_vertex, options=""):
 
 
 def check_picture(name):
-    """The coder's stripes are far closer to the original's than plain rounding's are."""
+    """The coder's stripes are far closer to the original's than plain rounding's are, over the
+    whole picture and in its worst tile of 32 by 32 pixels."""
     png = Path(name).read_bytes()
     width, height = struct.unpack(">II", png[16:24])
     pixels, third, heading_height = zlib.decompress(png[41:-16]), width // 3, 42
-    plain = smooth = 0
+    plain, smooth = Counter(), Counter()
     for y in range(heading_height, height):
         row = pixels[y * (width + 1) + 1 : (y + 1) * (width + 1)]
-        plain += sum(abs(row[x] - row[x + third]) for x in range(third))
-        smooth += sum(abs(row[x] - row[x + 2 * third]) for x in range(third))
-    assert 0 < 10 * smooth < plain, (smooth, plain)
+        for x in range(third):
+            tile = (x // 32, y // 32)
+            plain[tile] += abs(row[x] - row[x + third])
+            smooth[tile] += abs(row[x] - row[x + 2 * third])
+    assert 0 < 10 * sum(smooth.values()) < sum(plain.values())
+    assert 5 * max(smooth.values()) < max(plain.values())
 
 
 run("sample --rows 224 -o fender.obj")
