@@ -139,7 +139,14 @@ fn wrap_body(tolerance: F64, body: [u8]) -> List<u8> {
   bytes
 }
 
-pub fn decode(bytes: [u8]) -> Mesh fails DecodeError { read_contents(bytes).to_mesh() }
+pub fn decode(bytes: [u8]) -> Mesh fails DecodeError {
+  // Only a file that ends with the checksum of all its other bytes is decoded.
+  claim if succeeds {
+    bytes.size >= 4 and bytes.le32(bytes.size - 4) == crc.crc32(0, bytes[..bytes.size - 4])
+  }
+
+  read_contents(bytes).to_mesh()
+}
 
 fn read_contents(bytes: [u8]) -> Contents fails DecodeError {
   if not bytes.starts_with(signature) { fail :not_a_panel }
