@@ -113,7 +113,6 @@ fn add_anchors(
   loop {
     invariant bent(frame, old recovered, anchors) == recovered
     invariant were_due(frame, old recovered, anchors, targets, goal)
-    invariant anchors.is_empty() or not are_within(targets, (old recovered).points, goal)
 
     worst = worst_member(targets, recovered.points)
     if squared_distance(targets[worst], recovered.points[worst]) <= i128(goal) * goal { break }

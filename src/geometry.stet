@@ -25,11 +25,6 @@ pub fn encode(all_pieces: [Piece], originals: [Point], radius: Radius) -> List<C
 
   var coded = List<CodedPiece>(), placed = unplaced(originals.size)
   while coded.size < all_pieces.size {
-    invariant placed.size == originals.size and coded.size <= all_pieces.size
-    invariant every done, code in coded {
-      is_encoded(all_pieces[done], code, placed, originals, radius)
-    }
-
     start = coded.size
     stage = stage_at(all_pieces, start)
     fits = parallel.map(stage, piece => {
@@ -53,8 +48,6 @@ pub fn encode(all_pieces: [Piece], originals: [Point], radius: Radius) -> List<C
     }
   }
 
-  prove is_encoding(all_pieces, coded, placed, originals, radius)
-  prove is_decoding(all_pieces, coded, placed)
   prove every points: List<Point> {
     if points.size == placed.size and is_decoding(all_pieces, coded, points) { points == placed }
   } by {

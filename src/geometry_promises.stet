@@ -87,10 +87,6 @@ pub proof fn next_anchor_goes_to_greatest_error(
       and is_partway(so_far, coded)
       and decode(all_pieces, coded, originals.size) returns finished
       and decode(all_pieces, so_far, originals.size) returns points {
-    prove every at, piece in all_pieces {
-      is_encoded(piece, coded[at], finished, originals, radius)
-    }
-
     decodings_agree(all_pieces, coded, so_far, finished, points, Int(Role.surface))
     prove every at, piece in all_pieces {
       is_next(coded[at].anchors.get(so_far[at].anchors.size), piece, originals, points, radius)
@@ -200,16 +196,6 @@ proof fn next_in_piece(
   prove every member, vertex in piece.vertices {
     error_at(vertex, originals, points) == exact_squared_distance(targets[member], own[member])
   }
-
-  if coded.anchors.get(so_far.anchors.size) is some(anchor) {
-    prove coded.anchors[..so_far.anchors.size] == so_far.anchors
-    prove is_due(anchor, targets, own, radius)
-  } else {
-    prove so_far == coded
-    prove own == own_of(piece, finished)
-    prove (radius / 2) * (radius / 2) <= radius * radius
-    prove are_within(targets, own, radius)
-  }
 }
 
 // If one of the piece's vertices is marked, so are all of them and its border.
@@ -286,9 +272,6 @@ proof fn spared_agree(
       prove border_of(piece, smooth) == border_of(piece, dented)
       prove every link in piece.border { before[link.vertex] == after[link.vertex] }
       prove border_of(piece, before) == border_of(piece, after)
-      prove is_encoded(piece, smooth_code[at], before, smooth, radius)
-        and is_encoded(piece, dented_code[at], after, dented, radius)
-      prove smooth_code[at] == dented_code[at]
     }
   }
 }

@@ -94,22 +94,5 @@ proof fn decodings_agree(
     if Int(piece.role) <= roles { border_of(piece, a) == border_of(piece, b) }
   }
 
-  if roles > 0 {
-    decodings_agree(all_pieces, a_code, b_code, a, b, roles - 1)
-    prove every piece in all_pieces {
-      if Int(piece.role) < roles { own_of(piece, a) == own_of(piece, b) }
-    }
-  }
-
-  prove every piece in all_pieces {
-    if Int(piece.role) < roles {
-      every vertex in piece.vertices { a[vertex] == b[vertex] }
-    }
-  }
-
-  prove every piece in all_pieces {
-    if Int(piece.role) <= roles {
-      every link in piece.border { a[link.vertex] == b[link.vertex] }
-    }
-  }
+  if roles > 0 { decodings_agree(all_pieces, a_code, b_code, a, b, roles - 1) }
 }

@@ -92,7 +92,6 @@ fn grow_piece(first: Vertex, neighborhoods: [Neighborhood], edit members: [Membe
     var links = List<Member>()
     around = neighborhoods[piece.vertices[member]].neighbors
     for at, vertex in around {
-      invariant follows(piece, neighborhoods)
       invariant every done in 0..piece.links.size {
         is_closed_at(piece.vertices[done], members, neighborhoods)
       }

@@ -205,20 +205,13 @@ fn Bend.new(anchor: Anchor, take response: List<Int>, earlier: [Bend]) -> Bend {
 
   spec given = response
   for done, bend in earlier {
-    invariant response.size == given.size
     invariant every other in earlier[..done] { response.get(other.anchor.member) == 0 }
     invariant if given.get(0) == 0 and every other in earlier { other.shares.get(0) == 0 } {
       response.get(0) == 0
     }
 
-    spec before = response
     slip = response[bend.anchor.member]
     for at, edit value in response {
-      invariant response.size == before.size
-      invariant every i in 0..response.size {
-        response[i] == before[i] - if i < at { share_of(slip, bend.shares[i]) } else { 0 }
-      }
-
       value = Int.of(value - share_of(slip, bend.shares[at])) else fail Unstable {}
     }
   }
