@@ -6,7 +6,7 @@
 //             creases and the pieces
 //   4 bytes   the CRC-32 of all that, little-endian
 import crc
-import ./fit { CodedPiece }
+import ./fit { CodedPiece, is_anchored }
 import ./geometry
 import ./grid { Grid, Point, Tolerance }
 import ./mesh { Edge, Mesh, Position, Triangle, Vertex }
@@ -52,7 +52,7 @@ type Contents {
 }
   // The decoder cuts the mesh at the very creases that it returns.
   claim @all_pieces == pieces.split(@vertex_count, @triangles, @creases)
-  claim is_cut(@all_pieces, @vertex_count)
+  claim is_cut(@all_pieces, @vertex_count) and @coded.size == @all_pieces.size
 
 pub data Encoded { bytes: List<u8>, decoded: Mesh, anchor_count: Size }
 
@@ -99,6 +99,9 @@ pub fn encode(original: Mesh, tolerance: Tolerance) -> Encoded fails EncodeError
 
   decoded = saved.to_mesh() catch _ { panic("the encoder's own output doesn't decode") }
   if not is_faithful(original, decoded, tolerance) { panic("the decoded mesh isn't faithful") }
+
+  // The file was cut into the pieces that were coded.
+  prove saved.vertex_count == points.size and saved.all_pieces == all_pieces
 
   anchored = saved.anchored_vertices()
   for vertex in anchored {
@@ -176,6 +179,19 @@ fn read_body(bytes: [u8], grid: Grid) -> Contents {
 }
 
 fn Contents.to_mesh(self) -> Mesh fails DecodeError {
+  // Nothing moves a point after it's decoded, so what's proved of points is true of positions.
+  claim if succeeds {
+    every vertex, point in geometry.decode(@all_pieces, @coded, @vertex_count) {
+      identical(result.positions[vertex], @grid.position(point))
+    }
+  }
+
+  claim if succeeds {
+    result.positions.size == @vertex_count
+      and result.triangles == @triangles
+      and result.creases == @creases
+  }
+
   // The encoder never writes a piece that's unstable, so one of those is damage too.
   points = geometry.decode(@all_pieces, @coded, @vertex_count) catch _ { fail :damaged }
   Mesh {
@@ -186,6 +202,13 @@ fn Contents.to_mesh(self) -> Mesh fails DecodeError {
 }
 
 fn Contents.anchored_vertices(self) -> List<Vertex> {
+  // The check on precision goes by this list, so it has to leave out no anchor.
+  claim every at, piece in @all_pieces {
+    every member, vertex in piece.vertices {
+      if is_anchored(member, piece, @coded[at]) { result.has(vertex) }
+    }
+  }
+
   var anchored = List<Vertex>()
   for at, piece in @all_pieces {
     if piece.is_loose() { anchored.push(piece.vertices[0]) }

@@ -37,6 +37,10 @@ fn pinned(frame: Frame, before: Shape, anchor: Anchor) -> Shape? {
   after
 }
 
+pub spec fn is_anchored(member: Int, piece: Piece, coded: CodedPiece) -> Bool {
+  (member == 0 and piece.is_loose()) or any anchor in coded.anchors { anchor.member == member }
+}
+
 pub proof fn anchors_are_met(piece: Piece, coded: CodedPiece, border: [Point], points: [Point]) {
   require decodes_to(piece, coded, border, points)
   claim if coded.offsets.first_anchor is some(point) { points.get(0) == point }

@@ -4,7 +4,8 @@ part geometry_promises, geometry_rules
 
 import parallel
 import ./fit {
-  CodedPiece, Fit, anchors_are_met, are_within, bent, decodes_to, fit_piece, is_due, is_fit,
+  CodedPiece, Fit, anchors_are_met, are_within, bent, decodes_to, fit_piece, is_anchored, is_due,
+  is_fit,
 }
 import ./grid { Point, Radius, exact_squared_distance }
 import ./mesh { Edge, Triangle }

@@ -162,9 +162,8 @@ spec fn is_held(
 ) -> Bool {
   limit = if piece.role is :surface { radius } else { radius / 2 }
   every member, vertex in piece.vertices {
-    is_anchored = (member == 0 and piece.is_loose())
-      or any anchor in coded.anchors { anchor.member == member }
-    error_at(vertex, originals, points) <= if is_anchored { 0 } else { limit * limit }
+    error_at(vertex, originals, points)
+      <= if is_anchored(member, piece, coded) { 0 } else { limit * limit }
   }
 }
 
