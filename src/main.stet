@@ -51,7 +51,9 @@ fn encode(input: Path, out: Path, tolerance: Tolerance, picture: Path?) {
   claim before io.save(path, saved, _) {
     io.save called
       or (path == out and any io.read(from, _) returned text {
-        from == input and codec.is_faithful(obj.parse(text), codec.decode(saved), tolerance)
+        from == input
+          and saved == codec.encode(obj.parse(text), tolerance).bytes
+          and codec.is_faithful(obj.parse(text), codec.decode(saved), tolerance)
       })
   }
 
