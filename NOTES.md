@@ -3,6 +3,7 @@
 ## Open questions
 - **How is a crease marked?** SPEC.md names no mesh format. The program reads Wavefront OBJ, and takes each edge of an `l` line as a crease. Smoothing groups, stored normals and sharp angles mark nothing.
 - **What is plain rounding compared at?** At the same stated distance, and not at the same file size.
+- **May the tip of a crease leave a dimple?** Where a crease stops in the middle of a panel, its tip is averaged along the crease alone, and the surface hangs from it. On an evenly spaced mesh that can leave a kink as large as plain rounding's average one. It's allowed for now.
 
 ## Rules that must always hold
 1. I get my triangle list back exactly: the same triangles, in the same order, with the same corners.
@@ -21,5 +22,7 @@
 - An anchor is precise to a ten-thousandth of the tolerance.
 - A junction of creases, a crease that meets no junction, and a surface that touches no crease each start with an anchor at their first vertex, since they have no position without one. The printed count includes those.
 - Crease vertices stay within about half of the tolerance. Smoothing may go around the end of a crease that stops in the middle of a panel.
+- Two creases that run side by side err separately, so a strip between them that's one edge wide may lean by up to the tolerance.
+- `decode` refuses a forged file with a crease that isn't a triangle's edge.
 - Outputs replace existing files, whole or not at all, but never the input or each other. The panel file is saved before the picture.
 - The exit code is 2 for a wrong command line, and 1 for bad input or a file that can't be read or written.

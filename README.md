@@ -25,18 +25,24 @@ An evenly spaced mesh like the sample takes 2 or 3 bits per vertex. An uneven on
 
 ## What's proved, checked and tested
 
-**Proved**
-- A vertex on a crease is only given neighbors along crease edges, so no average passes through it from one side to the other. That the solver keeps to those neighbors is only tested.
-- Each new anchor goes to the vertex with the greatest remaining error in its piece, which is a part of the mesh between creases. Anchors are added only while that error is too great, and a piece's anchoring only succeeds once it isn't. That this is also the choice for the whole mesh, as the decoder sees it, is only tested.
+**Proved,** for any run that succeeds. The proofs about shape are in the coder's integer grid, whose unit is a ten-thousandth of the tolerance or less. Converting to and from that grid is only checked and tested.
+- **Reading.** The mesh has a vertex for each `v` line, a triangle for each `f` line and a crease edge for each step of an `l` line, in order and as they're written.
+- **Creases.** Whatever you do to a mesh on one side of its creases, the creases and the other side decode to exactly the same points. That's true of any layout, with junctions and closed loops. A vertex on a crease is only given neighbors along creases, a junction is given none, and any other vertex only ones that it shares a triangle with. That the solver keeps to those neighbors within one piece, as around a crease that stops short, is only tested. (A piece is a junction, a run of crease, or a surface between creases.)
+- **Choosing anchors.** Decode with the anchors that were chosen so far, and the next one goes to the whole mesh's greatest error, or to a tie. The file lists them piece by piece, so it's the next in that piece's list. They're added only while that error is too great. This leaves out the one anchor that a free piece starts with (see NOTES.md).
+- **Holding vertices.** An anchored vertex decodes to exactly its original grid point, a vertex on a crease to within half of the tolerance, and any other to within all of it.
+- **Damage.** A file whose CRC-32 is wrong is never decoded. One that's forged with a correct CRC may be.
 
-**Checked on every run.** Before `encode` saves a file, it decodes it, and checks that the triangles and creases are exactly the original's and that every vertex is within the tolerance. It's proved that the check can't be skipped. Reading and writing the OBJ text are only tested.
+**Checked on every run.** It's proved that neither command can skip these checks, and not that they pass.
+- Before `encode` saves a panel file, it decodes it. The triangles and creases have to be exactly the input's, and the offsets and anchors exactly those that were chosen. Every vertex has to be within the tolerance, and every anchored one within a ten-thousandth of it. These distances are measured in floating point.
+- Before `decode` saves OBJ text, it reads it back, and has to get exactly the decoded mesh.
 
 **Only tested**
-- The encoder reaches the tolerance, on generated tangles and on large, awkward meshes.
-- Anchors are met exactly and leave no dimple: the shape matches a plain least-squares solver's.
-- Denting one side of a crease changes nothing on the crease or beyond it.
-- Damaged files are refused, and forged ones don't crash the decoder. A small file can stand for a huge mesh, though, and the decoder doesn't limit its memory.
-- The pictures and the printed figures.
+- Valid input is accepted, and the encoder reaches the tolerance, on generated tangles and on large, awkward meshes. The large ones are measured from text to text, in exact decimals.
+- A line that may hide a triangle, such as `F 1 2 3`, is refused. Other lines with unknown keywords are passed over.
+- Reflections are smooth. On domes with ten layouts of creases, no vertex moves an eighth of the tolerance against its neighbors' average, even at an anchor or a rim. The worst kink between two triangles is under a fifth of plain rounding's worst. At the tip of a crease that stops in mid-panel there's a slight dimple, and the limit is two fifths.
+- The shape matches a plain least-squares solver's, so an anchor leaves no dimple.
+- Files that are changed or cut short are refused, and forged ones don't crash the decoder. A small file can stand for a huge mesh, though, and the decoder doesn't limit its memory.
+- The pictures, the printed figures, and that an input is never overwritten.
 
 ## The code
 
@@ -47,4 +53,6 @@ An evenly spaced mesh like the sample takes 2 or 3 bits per vertex. An uneven on
 | grid, shape, fit, geometry | offsets and anchors. Start at shape |
 | solver, laplacian, fixed_point | conjugate gradients with multigrid, in integers |
 | codec, triangle_stream, piece_stream, range_coder | the file format |
+| geometry_promises | the claims about a whole mesh's creases and anchors |
+| obj_meaning, piece_rules, fit_rules, geometry_rules | the terms and lemmas that claims use |
 | comparison, zebra, normals, plain_rounding, picture | the reflection pictures |
