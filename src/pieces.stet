@@ -96,10 +96,6 @@ fn grow_piece(first: Vertex, neighborhoods: [Neighborhood], edit members: [Membe
         is_closed_at(piece.vertices[done], members, neighborhoods)
       }
 
-      invariant every link in links {
-        link < piece.vertices.size and lists(around, piece.vertices[link])
-      }
-
       invariant every seen in around[..at] {
         neighborhoods[seen].role != piece.role or members[seen] is not none
       }
