@@ -39,6 +39,13 @@ expect problem_with(each("v 2 2 2 f 1 2 4", "v 2 2 2 1v 3 3 3")) == :joined_line
 expect problem_with(each("F 1 2 4", "f1 2 4", "fo 1 2 4", "V 2 2 2", "L 1 2")) == :garbled_keyword
 expect problem_with(each("\u{feff}v 2 2 2", "f\u{a0}1 2 4", "\u{b}f 1 2 4")) == :garbled_keyword
 
+// A wrapped line mustn't lose the rest of its crease, or its face's fourth corner.
+expect problem_with(each("l 1/1 2/2\\\n3/3 4/4", "f 1/1 2/2 3/3\\\n4/4")) is not none
+expect problem_with(each("3 4", "v1e-3 0 0", "f 1/1 2/2 3/3\u{a0}4/4")) is not none
+
+// Nor may a block of zeros, a free-form surface or another file's triangles go unnoticed.
+expect problem_with(each("vn 0 0\u{0}\u{0} 4", "surf 0 1 0 1 1 2 3 4", "call door.obj")) is not none
+
 // These hide nothing.
 expect problem_with(each("v 2 2 2 0.5 nan 1", "v 2 2 2\r\r", "g f l v", "vt 0 1", "lod 1")) is none
 
