@@ -49,6 +49,41 @@ expect problem_with(each("vn 0 0\u{0}\u{0} 4", "surf 0 1 0 1 1 2 3 4", "call doo
 // These hide nothing.
 expect problem_with(each("v 2 2 2 0.5 nan 1", "v 2 2 2\r\r", "g f l v", "vt 0 1", "lod 1")) is none
 
+// Returns a file whose corners each end in `suffix`. Its last vertex is unused, so that losing one
+// leaves every index in range.
+fn exported(suffix: Str) -> List<u8> {
+  [a, b, c, d] = ["1{suffix}", "2{suffix}", "3{suffix}", "4{suffix}"]
+  concat([
+    "# door\nv 1e-3 0 0\nv 1 0 0\nv 1 1 0\nv 0 1 0\nv 5 5 5\nvt 0 1\nvn 0 0 1\ng outer skin\n",
+    "f {a} {b} {c}\ns off\nf {c} {d} {a}\nl {a} {b} {c} {d}\n",
+  ])
+}
+
+fn expect_whole_or_refused(text: [u8], damaged: [u8]) {
+  whole = parse(text)
+  found = parse(damaged) catch _ { return }
+  expect found == whole
+}
+
+test "however a line is wrapped or its words are parted, the mesh is read whole or refused" {
+  text = exported(each("", "/1", "//1", "/1/1", "/-1/-1"))
+  gap = each("\n", "\\\n", " \\\n", "\\\r\n", "\r", "\u{a0}", "\u{b}", ",")
+  for at, byte in text {
+    if byte == ' ' {
+      expect_whole_or_refused(text, concat([text[..at], gap, text[at + 1..]]))
+    }
+  }
+}
+
+test "wherever a block of the file turns to zeros, the mesh is read whole or refused" {
+  (text, size) = (exported(each("", "/1/1")), each(1, 8, 30))
+  for at in 0..text.size {
+    var damaged = copy text
+    damaged[at..min(at + size, text.size)].fill(0)
+    expect_whole_or_refused(text, damaged)
+  }
+}
+
 test "any mesh is written with all of its digits" (
   bits: List<(u64, u64, u64)>,
   faces: List<(u8, u8, u8, Bool)>,
