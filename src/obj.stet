@@ -13,6 +13,10 @@ pub table Problem | message: Str {
   stray_crease    | "a crease has to follow the edges of triangles"
   joined_lines    | "two lines seem to have run together"
   garbled_keyword | "a vertex, a face or a crease has to begin with just v, f or l, and a space"
+  wrapped_line    | "a vertex, a face or a crease has to be on one line"
+  no_keyword      | "a line has to begin with a keyword"
+  zero_byte       | "there's a zero byte, so the file is damaged or isn't plain text"
+  other_geometry  | "free-form surfaces and called files aren't read, so export one triangle mesh"
 }
 
 pub data BadLine { number: Int, problem: Problem }
@@ -30,13 +34,15 @@ pub fn parse(text: [u8]) -> Mesh {
 
   spec lines = without_mark(text).parts('\n')
   var parsed = Mesh { positions: [], triangles: [] }
-  var number = 0, crease_lines = List<Int>()
+  var number = 0, crease_lines = List<Int>(), is_continuation = false
   for line in without_mark(text).split('\n') {
     invariant 0 <= number <= lines.size and _rest.remaining() == lines[number..]
     invariant is_stated_by(lines[..number], parsed)
 
     number += 1
+    check_line(line, is_continuation) catch problem { fail BadLine { number, problem } }
     add_line(edit parsed, line) catch problem { fail BadLine { number, problem } }
+    is_continuation = runs_on(line)
     crease_lines.grow_to(parsed.creases.size, number)
   }
 
@@ -50,7 +56,38 @@ pub fn parse(text: [u8]) -> Mesh {
 fn without_mark(text: [u8]) -> [u8] { text.strip_prefix(byte_order_mark) else text }
 
 // A line that may hide a vertex, a face or a crease is refused, since passing over it would change
-// the mesh without a word.
+// the mesh without a word. Only a statement that's passed over anyway may run on to more lines.
+fn check_line(line: [u8], is_continuation: Bool) {
+  if line.has(0) { fail Problem.zero_byte }
+  if line.trim().has('\r') { fail Problem.joined_lines }
+
+  keyword = line.cut('#').0.words().first() else return
+  if keyword == "v" or keyword == "f" or keyword == "l" {
+    if runs_on(line) { fail Problem.wrapped_line }
+  } else if is_garbled(keyword) {
+    fail Problem.garbled_keyword
+  } else if keyword == "surf" or keyword == "call" {
+    fail Problem.other_geometry
+  } else if not is_continuation and not is_keyword(keyword) {
+    fail Problem.no_keyword
+  }
+}
+
+fn runs_on(line: [u8]) -> Bool { line.cut('#').0.trim_end().ends_with("\\") }
+
+// Programs add keywords of their own, so any word will do.
+fn is_keyword(word: [u8]) -> Bool {
+  word[0].is_letter() and word.all(byte => byte.is_letter() or byte.is_digit() or byte == '_')
+}
+
+// Spots "F", "f1", "v1e5", the obsolete "fo", or an "f" with something invisible beside it.
+fn is_garbled(keyword: [u8]) -> Bool {
+  if keyword.strip_prefix("v") is some(rest) and is_number(rest) { return true }
+
+  letters = keyword.filter(byte => byte.is_letter()).lower_ascii()
+  letters == "v" or letters == "f" or letters == "fo" or letters == "l"
+}
+
 fn add_line(edit parsed: Mesh, line: [u8]) {
   claim if succeeds {
     identical(
@@ -70,8 +107,6 @@ fn add_line(edit parsed: Mesh, line: [u8]) {
       == (old parsed).creases.map(ends) + creases_on(words_on(line), old parsed.positions.size)
   }
 
-  if line.trim().has('\r') { fail Problem.joined_lines }
-
   words = line.cut('#').0.words().list()
   keyword = words.first() else return
   vertex_count = parsed.positions.size
@@ -87,15 +122,7 @@ fn add_line(edit parsed: Mesh, line: [u8]) {
     chain = parse_vertices(words[1..], vertex_count)
     if chain.size < 2 { fail Problem.short_crease }
     for i in 1..chain.size { parsed.creases.push(Edge(chain[i - 1], chain[i])) }
-  } else if is_garbled(keyword) {
-    fail Problem.garbled_keyword
   }
-}
-
-// Spots "F", "f1", the obsolete "fo", or an "f" with something invisible beside it.
-fn is_garbled(keyword: [u8]) -> Bool {
-  letters = keyword.filter(byte => byte.is_letter()).lower_ascii()
-  letters == "v" or letters == "f" or letters == "fo" or letters == "l"
 }
 
 fn is_number(word: [u8]) -> Bool {
@@ -126,6 +153,7 @@ fn parse_vertex(word: [u8], vertex_count: Size) -> Vertex? {
   claim if result is some(vertex) { vertex < vertex_count }
   claim if result is some(vertex) { vertex == vertex_named(word, vertex_count) }
 
+  if not word.all(byte => byte is '0'..='9' | '/' | '-' | '+') { return none }
   index = try word.cut('/').0.to_int()
   if index > vertex_count { return none }
   Vertex.of(if index < 0 { vertex_count + index } else { index - 1 })

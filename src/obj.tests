@@ -40,14 +40,19 @@ expect problem_with(each("F 1 2 4", "f1 2 4", "fo 1 2 4", "V 2 2 2", "L 1 2")) =
 expect problem_with(each("\u{feff}v 2 2 2", "f\u{a0}1 2 4", "\u{b}f 1 2 4")) == :garbled_keyword
 
 // A wrapped line mustn't lose the rest of its crease, or its face's fourth corner.
-expect problem_with(each("l 1/1 2/2\\\n3/3 4/4", "f 1/1 2/2 3/3\\\n4/4")) is not none
-expect problem_with(each("3 4", "v1e-3 0 0", "f 1/1 2/2 3/3\u{a0}4/4")) is not none
+expect problem_with(each("l 1/1 2/2\\\n3/3 4/4", "f 1/1 2/2 3/3\\\n4/4")) == :wrapped_line
+expect problem_with(each("3 4", "v\u{a0}1e-3 0 0")) == :no_keyword
+expect problem_with(each("v1e-3 0 0", "v1e5 0 0")) == :garbled_keyword
+expect problem_with("f 1/1 2/2 3/3\u{a0}4/4") == :bad_index
 
 // Nor may a block of zeros, a free-form surface or another file's triangles go unnoticed.
-expect problem_with(each("vn 0 0\u{0}\u{0} 4", "surf 0 1 0 1 1 2 3 4", "call door.obj")) is not none
+expect problem_with("vn 0 0\u{0}\u{0} 4") == :zero_byte
+expect problem_with(each("surf 0 1 0 1 1 2 3 4", "call door.obj")) == :other_geometry
 
 // These hide nothing.
 expect problem_with(each("v 2 2 2 0.5 nan 1", "v 2 2 2\r\r", "g f l v", "vt 0 1", "lod 1")) is none
+expect problem_with(each("curv 0 1 1 \\\r\n2 3\\\n4", "curv2 1 2", "c_interp on", "vt2 1")) is none
+expect problem_with(each("vn -nan(ind) 1.#QNAN 0", "f 1 2 4 # C:\\", "o door\\")) is none
 
 // Returns a file whose corners each end in `suffix`. Its last vertex is unused, so that losing one
 // leaves every index in range.
@@ -61,6 +66,7 @@ fn exported(suffix: Str) -> List<u8> {
 
 fn expect_whole_or_refused(text: [u8], damaged: [u8]) {
   whole = parse(text)
+  expect (whole.positions.size, whole.triangles.size, whole.creases.size) == (5, 2, 3)
   found = parse(damaged) catch _ { return }
   expect found == whole
 }
