@@ -58,6 +58,19 @@ def write_fan(name, blades):
     write_obj(name, [(0, 0, 1)] + rim, [(0, i + 1, i + 2) for i in range(blades)])
 
 
+def write_broom(name, blades, length):
+    """A fan with a long ribbon for a handle, which has a crease at its far end."""
+    positions = [(0, 0, 1)] + [
+        (math.cos(6 * i / blades), math.sin(6 * i / blades), 0) for i in range(blades)
+    ]
+    positions += [(1 + i / 10, i % 2, 0) for i in range(length)]
+    triangles = [(0, i, i + 1) for i in range(1, blades)]
+    triangles += [(i, i + 1, i + 2) for i in range(blades, len(positions) - 2)]
+    write_obj(name, positions, triangles)
+    with open(name, "a") as file:
+        file.write(f"l {len(positions) - 1} {len(positions)}\n")
+
+
 def check_round_trip(name, tolerance, max_bits_per_vertex, options=""):
     summary = run(f"encode {name} -t {tolerance} -o coded.sbp {options}")
     run("decode coded.sbp -o decoded.obj")
@@ -105,3 +118,7 @@ check_round_trip("strip.obj", "0.000025", 123)
 
 write_fan("fan.obj", 30_000)
 check_round_trip("fan.obj", "0.0001", 2.3)
+
+# Even the finest step rounds this hub's offset, and the ribbon magnifies that many times over.
+write_broom("broom.obj", 50_000, 50_000)
+check_round_trip("broom.obj", "0.001", 40)
