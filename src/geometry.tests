@@ -1,6 +1,7 @@
+import random
 import ./fixtures { Layout, creased_dome, creases_for, pieces_of, points_of, uneven_dome }
 import ./grid { squared_distance }
-import ./mesh { Mesh }
+import ./mesh { Mesh, Vertex }
 
 // This is the radius at which the step is coarsest, so even small meshes need anchors.
 const radius = 16_384
@@ -49,4 +50,31 @@ test "denting one side of a crease changes nothing on the crease or beyond it" {
   after = decode(all_pieces, encode(all_pieces, dented, radius), originals.size)
   expect before != after
   expect before[25 * rest.0..25 * rest.1] == after[25 * rest.0..25 * rest.1]
+}
+
+// No step is fine enough for the offset of a vertex with thousands of neighbors, and a ribbon
+// magnifies what's lost. A small radius lets a short ribbon stand for a long one.
+test "any radius is reached, even where the finest step loses something" {
+  var rng = random.new(u64(each(0..12))), triangles = List<Triangle>(), last = Vertex(1)
+  for _ in 0..1 + rng.below(2) {
+    hub = last - 1
+    for _ in 0..4096 + rng.below(8192) {
+      triangles.push([hub, last, last + 1])
+      last += 1
+    }
+
+    for _ in 0..rng.below(2000) {
+      triangles.push([last - 1, last, last + 1])
+      last += 1
+    }
+  }
+
+  creases: List<Edge> = if rng.below(2) == 0 { [] } else { [Edge(last - 1, last)] }
+  originals: List<Point> = List.filled_by(last + 1, _ => [rng.below(999), rng.below(999), 0])
+  all_pieces = pieces.split(originals.size, triangles, creases)
+  small_radius = 8 + rng.below(32)
+  decoded = decode(all_pieces, encode(all_pieces, originals, small_radius), originals.size)
+  for at, point in decoded {
+    expect squared_distance(point, originals[at]) <= small_radius * small_radius
+  }
 }
