@@ -52,7 +52,9 @@ pub fn fit_piece(
     halvings = {
       var recovered = frame.recover(offsets, border)
       error = greatest_squared_error(targets, recovered.points)
-      if error <= i128(wander) * wander {
+
+      // With no finer step to try, it's up to the anchors, however far the surface has wandered.
+      if error <= i128(wander) * wander or (step == finest_step and piece.role is :surface) {
         anchors = add_anchors(frame, edit recovered, targets, goal)
         return Fit { coded: CodedPiece { offsets, anchors }, points: recovered.points }
       }
