@@ -16,3 +16,15 @@ test "each mesh is drawn in its own column" {
 
   expect columns.keys() == [changed]
 }
+
+fn hood(cells: Size) -> Mesh {
+  sample.sheet(cells, cells, (x, y) => vec3(9.0 * x, y, -(x - 0.5).powi(2) - 0.1 * y * y))
+}
+
+fn picture_of(surface: Mesh) -> Picture { draw(surface, surface, surface) }
+
+test "a half that was mirrored, and so is wound the other way, leaves no seam" {
+  var mirrored = hood(4)
+  for edit triangle in mirrored.triangles[16..] { triangle.swap(1, 2) }
+  expect picture_of(mirrored) == picture_of(hood(4))
+}

@@ -26,3 +26,9 @@ test "tilt is measured in degrees" {
   expect mean_tilt(roof(0.0), collapsed) == 90.0
   expect mean_tilt(collapsed, roof(0.0)) is none
 }
+
+test "collapsed triangles on both sides of a crease don't carry a normal across it" {
+  creased = Mesh { ..roof(1.0), creases: sample.row_edges(2, 1) }
+  collapsed = Mesh { ..creased, triangles: creased.triangles + [[4, 4, 1], [4, 4, 7]] }
+  expect corner_normals(collapsed)[..3 * creased.triangles.size] == corner_normals(creased)
+}
