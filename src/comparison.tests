@@ -1,3 +1,4 @@
+import random
 import vectors { vec3 }
 import ./sample
 
@@ -27,4 +28,22 @@ test "a half that was mirrored, and so is wound the other way, leaves no seam" {
   var mirrored = hood(4)
   for edit triangle in mirrored.triangles[16..] { triangle.swap(1, 2) }
   expect picture_of(mirrored) == picture_of(hood(4))
+}
+
+test "the picture shows the surface, however its triangles are wound, repeated or collapsed" {
+  var rng = random.new(u64(each(0..4)))
+  tidy = Mesh { ..hood(6), creases: sample.row_edges(6, 3) }
+  var untidy = copy tidy
+  for at, [a, b, c] in tidy.triangles {
+    if rng.below(4) == 0 { untidy.triangles[at] = [a, c, b] }
+    untidy.triangles.push(match rng.below(5) {
+      0 => [b, c, a]
+      1 => [c, b, a]
+      2 => [a, a, b]
+      3 => [c, a, c]
+      else => [b, b, b]
+    })
+  }
+
+  expect picture_of(untidy) == picture_of(tidy)
 }
