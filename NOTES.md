@@ -24,6 +24,7 @@
 - A junction of creases, a crease that meets no junction, and a surface that touches no crease each start with an anchor at their first vertex, since they have no position without one. The printed count includes those.
 - Crease vertices stay within about half of the tolerance. Smoothing may go around the end of a crease that stops in the middle of a panel.
 - Two creases that run side by side err separately, so a strip between them that's one edge wide may lean by up to the tolerance.
+- In the picture, triangles that are repeated or wound the wrong way leave no mark. An edge that three or more triangles share is drawn sharp.
 - `decode` refuses a forged file with a crease that isn't a triangle's edge.
 - Outputs replace existing files, whole or not at all, but never the input or each other. The panel file is saved before the picture.
 - The exit code is 2 for a wrong command line, and 1 for bad input or a file that can't be read or written.

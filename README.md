@@ -55,4 +55,4 @@ An evenly spaced mesh like the sample takes 2 or 3 bits per vertex. An uneven on
 | codec, triangle_stream, piece_stream, range_coder | the file format |
 | geometry_promises | the claims about a whole mesh's creases and anchors |
 | obj_meaning, piece_rules, fit_rules, geometry_rules | the terms and lemmas that claims use |
-| comparison, zebra, normals, plain_rounding, picture | the reflection pictures |
+| comparison, zebra, normals, winding, plain_rounding, picture | the reflection pictures |

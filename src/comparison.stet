@@ -3,17 +3,20 @@ import parallel
 import ./mesh { Mesh }
 import ./normals { corner_normals }
 import ./picture { Picture, letter_height, letter_width }
+import ./winding { wind_alike }
 import ./zebra { Stripes, View, background, picture_width }
 
 const heading_height = 2 * letter_height
 
-// All three are seen from the same place, so any difference in their stripes is one of shape.
+// All three have the same triangles and are seen from the same place, so any difference in their
+// stripes is one of shape.
 pub fn draw(original: Mesh, rounded: Mesh, decoded: Mesh) -> Picture {
-  view = View(original)
+  triangles = wind_alike(original.triangles)
+  view = View(Mesh { ..original, triangles })
   columns = [
-    draw_column(view, original, "ORIGINAL"),
-    draw_column(view, rounded, "PLAIN ROUNDING"),
-    draw_column(view, decoded, "SMOOTH CODER"),
+    draw_column(view, Mesh { ..original, triangles }, "ORIGINAL"),
+    draw_column(view, Mesh { ..rounded, triangles }, "PLAIN ROUNDING"),
+    draw_column(view, Mesh { ..decoded, triangles }, "SMOOTH CODER"),
   ]
 
   var sheet = Picture(columns.size * picture_width, columns[0].height, background)

@@ -1,7 +1,8 @@
 // Which way a mesh faces, which is all that a reflection depends on.
 import graph { UnionFind }
 import vectors { Vec3, vec3 }
-import ./mesh { Edge, Mesh, Triangle, sides }
+import ./mesh { Mesh, Triangle, sides }
+import ./winding { match_sides, next_corner }
 
 pub type Direction = Vec3<F64>
 
@@ -12,7 +13,8 @@ pub fn area_normal(surface: Mesh, triangle: Triangle) -> Direction {
 }
 
 // Returns a normal for corner k of triangle t at 3 * t + k. It's the average over the triangles
-// that can be reached by going around that vertex without crossing a crease.
+// that can be reached by going around that vertex without crossing a crease. Only triangles that
+// are wound alike are averaged.
 pub fn corner_normals(surface: Mesh) -> List<Direction> {
   fans = label_fans(surface)
   var totals = List.filled(fans.size, vec3(0.0, 0.0, 0.0))
@@ -26,15 +28,15 @@ pub fn corner_normals(surface: Mesh) -> List<Direction> {
 // Gives the same label to the corners that share a normal.
 fn label_fans(surface: Mesh) -> List<Size> {
   creases = Set.of(surface.creases)
-  var fans = UnionFind.new(), first_corners = Map<Edge, (Int, Int)>()
-  for at, triangle in surface.triangles {
-    for k, side in sides(triangle) {
-      if creases.has(side) { continue }
-      (from, to) = (3 * at + k, 3 * at + (k + 1) % 3)
-      (low, high) = if triangle[k] == side.low { (from, to) } else { (to, from) }
-      (other_low, other_high) = first_corners.get_or_insert(side, (low, high))
-      _ = fans.union(low, other_low)
-      _ = fans.union(high, other_high)
+  var fans = UnionFind.new()
+  for side, across in match_sides(surface.triangles) {
+    other = across else continue
+    if creases.has(sides(surface.triangles[side / 3])[side % 3]) { continue }
+
+    // The other side has to come back to this one's corner, or their normals would cancel.
+    end = next_corner(other)
+    if surface.triangles[side / 3][side % 3] == surface.triangles[end / 3][end % 3] {
+      _ = fans.union(side, end)
     }
   }
 
