@@ -104,9 +104,22 @@ def check_picture(name):
     assert 5 * max(smooth.values()) < max(plain.values())
 
 
+def picture_cost(name):
+    """Returns the processor time that it takes to encode and draw a mesh."""
+    before = os.times().children_user
+    run(f"encode {name} -t 0.01 -o coded.sbp --picture timed.png")
+    return os.times().children_user - before
+
+
+def check_picture_cost(name):
+    """A mesh takes no more than a few times as long as the fender, which has far more triangles."""
+    assert picture_cost(name) < 4 * fender_cost, name
+
+
 run("sample --rows 224 -o fender.obj")
 check_round_trip("fender.obj", "0.1", 2, "--picture fender.png")
 check_picture("fender.png")
+fender_cost = picture_cost("fender.obj")
 
 write_scan("scan.obj", 150, 150)
 check_round_trip("scan.obj", "0.02", 80)
@@ -118,6 +131,7 @@ check_round_trip("strip.obj", "0.000025", 123)
 
 write_fan("fan.obj", 30_000)
 check_round_trip("fan.obj", "0.0001", 2.3)
+check_picture_cost("fan.obj")
 
 # Even the finest step rounds this hub's offset, and the ribbon magnifies that many times over.
 write_broom("broom.obj", 50_000, 50_000)
