@@ -58,6 +58,14 @@ def write_fan(name, blades):
     write_obj(name, [(0, 0, 1)] + rim, [(0, i + 1, i + 2) for i in range(blades)])
 
 
+def write_slivers(name, count, degrees):
+    """A square that's cut into strips, which run right across it at an angle."""
+    cos, sin = math.cos(math.radians(degrees)), math.sin(math.radians(degrees))
+    ends = [(100 * (i % 2), 100 * i / count) for i in range(count + 2)]
+    positions = [(x * cos - y * sin, x * sin + y * cos, 0) for x, y in ends]
+    write_obj(name, positions, [(i, i + 1 + i % 2, i + 2 - i % 2) for i in range(count)])
+
+
 def write_broom(name, blades, length):
     """A fan with a long ribbon for a handle, which has a crease at its far end."""
     positions = [(0, 0, 1)] + [
@@ -132,6 +140,10 @@ check_round_trip("strip.obj", "0.000025", 123)
 write_fan("fan.obj", 30_000)
 check_round_trip("fan.obj", "0.0001", 2.3)
 check_picture_cost("fan.obj")
+
+for degrees in (0, 20, 45, 90, 150):
+    write_slivers(f"slivers{degrees}.obj", 6_000, degrees)
+    check_picture_cost(f"slivers{degrees}.obj")
 
 # Even the finest step rounds this hub's offset, and the ribbon magnifies that many times over.
 write_broom("broom.obj", 50_000, 50_000)
