@@ -108,10 +108,13 @@ fn Canvas.fill(edit self, corners: [Corner; 3]) {
 
   (width, height) = (@samples.width, @samples.height)
   middle = vec3(F64(width) / 2.0, F64(height) / 2.0, 0.0)
-  low = a.place.min(b.place).min(c.place) + middle
-  high = a.place.max(b.place).max(c.place) + middle
+  outline = [a.place + middle, b.place + middle, c.place + middle]
+  low = outline[0].min(outline[1]).min(outline[2])
+  high = outline[0].max(outline[1]).max(outline[2])
   for y in low.y.to_int_clamped(0, height)..high.y.ceil().to_int_clamped(0, height) {
-    for x in low.x.to_int_clamped(0, width)..high.x.ceil().to_int_clamped(0, width) {
+    // A slanting sliver covers almost none of the box around it.
+    (left, right) = span_at(outline, F64(y) + 0.5) else continue
+    for x in left.to_int_clamped(0, width)..right.ceil().to_int_clamped(0, width) {
       here = (vec3(F64(x) + 0.5, F64(y) + 0.5, 0.0) - middle).xy()
       (to_a, to_b, to_c) = (a.place.xy() - here, b.place.xy() - here, c.place.xy() - here)
       (u, v, w) = (to_b.cross(to_c) / area, to_c.cross(to_a) / area, to_a.cross(to_b) / area)
@@ -124,6 +127,19 @@ fn Canvas.fill(edit self, corners: [Corner; 3]) {
       @samples.pixels[at] = reflected_shade(place, normal, @stripes)
     }
   }
+}
+
+// Returns where a level line enters and leaves a triangle, or none if it misses.
+fn span_at(outline: [Position; 3], y: F64) -> (F64, F64)? {
+  var left = F64.infinity(), right = -F64.infinity()
+  for k, from in outline {
+    to = outline[(k + 1) % 3]
+    if from.y == to.y or not min(from.y, to.y) <= y <= max(from.y, to.y) { continue }
+    x = from.x + (to.x - from.x) * ((y - from.y) / (to.y - from.y))
+    (left, right) = (min(left, x), max(right, x))
+  }
+
+  if left <= right { (left, right) } else { none }
 }
 
 fn reflected_shade(place: Position, normal: Direction, stripes: Stripes) -> u8 {

@@ -1,3 +1,4 @@
+import arrays
 import ./normals { corner_normals }
 import ./sample
 
@@ -46,4 +47,29 @@ test "a nearer surface hides one behind it, whichever is drawn first" {
 test "a mesh with no area draws nothing" {
   speck = Mesh { positions: [vec3(1.0, 2.0, 3.0)], triangles: [[0, 0, 0]] }
   expect picture_of(speck).pixels.all(shade => shade == background)
+}
+
+// The corners are on a grid of half samples, so that edges often run exactly through a sample.
+test "a triangle covers just the samples that are inside it or on its edge" (
+  places: [(u8, u8); 3],
+) {
+  halves = places.map(((x, y)) => (Int(x) % 48 - 24, Int(y) % 48 - 24))
+  corners = arrays.map([0, 1, 2], k => {
+    place = vec3(F64(halves[k].0), F64(halves[k].1), 0.0) / 2
+    Corner { place, normal: vec3(0.0, 0.0, 1.0) }
+  })
+
+  nearest = List.filled(16 * 16, -F64.infinity())
+  var canvas = Canvas { samples: Picture(16, 16, background), nearest, stripes: :crosswise }
+  canvas.fill(corners)
+
+  for at, depth in canvas.nearest {
+    (x, y) = (2 * (at % 16) - 15, 2 * (at / 16) - 15)
+    turns = List.filled_by(3, k => {
+      (from, to) = (halves[k], halves[(k + 1) % 3])
+      (from.0 - x) * (to.1 - y) - (from.1 - y) * (to.0 - x)
+    })
+
+    expect depth.is_finite() == (turns.any(turn => turn > 0) != turns.any(turn => turn < 0))
+  }
 }
