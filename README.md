@@ -26,8 +26,8 @@ An evenly spaced mesh like the sample takes 2 or 3 bits per vertex. An uneven on
 ## What's proved, checked and tested
 
 **Proved,** for any run that succeeds. The proofs about shape are in the coder's integer grid, whose unit is a ten-thousandth of the tolerance or less. Converting to and from that grid is only checked and tested.
-- **Reading.** The mesh has a vertex for each `v` line, a triangle for each `f` line and a crease edge for each step of an `l` line, in order and as they're written.
-- **Creases.** Whatever you do to a mesh on one side of its creases, the creases and the other side decode to exactly the same points. That's true of any layout, with junctions and closed loops. A vertex on a crease is only given neighbors along creases, a junction is given none, and any other vertex only ones that it shares a triangle with. That the solver keeps to those neighbors within one piece, as around a crease that stops short, is only tested. (A piece is a junction, a run of crease, or a surface between creases.)
+- **Reading.** The mesh has a vertex for each `v` line, a triangle for each `f` line and a crease edge for each step of an `l` line, in order and as they're written. That no other line hides one is only tested.
+- **Creases.** However you move the vertices on one side of a mesh's creases, the creases and the other side decode to exactly the same points. That's true of any layout, with junctions and closed loops. A vertex on a crease is only given neighbors along creases, a junction is given none, and any other vertex only ones that it shares a triangle with. That it's given all of those, and that the solver keeps to them within one piece, as around a crease that stops short, is only tested. (A piece is a junction, a run of crease, or a surface between creases.)
 - **Choosing anchors.** Decode with the anchors that were chosen so far, and the next one goes to the whole mesh's greatest error, or to a tie. The file lists them piece by piece, so it's the next in that piece's list. They're added only while that error is too great. This leaves out the one anchor that a free piece starts with (see NOTES.md).
 - **Holding vertices.** An anchored vertex decodes to exactly its original grid point, a vertex on a crease to within half of the tolerance, and any other to within all of it.
 - **Damage.** A file whose CRC-32 is wrong is never decoded. One that's forged with a correct CRC may be.
@@ -38,11 +38,11 @@ An evenly spaced mesh like the sample takes 2 or 3 bits per vertex. An uneven on
 
 **Only tested**
 - Valid input is accepted, and the encoder reaches the tolerance, on generated tangles and on large, awkward meshes. The large ones are measured from text to text, in exact decimals.
-- A line that may hide a triangle, such as `F 1 2 3`, is refused. Other lines with unknown keywords are passed over.
+- A line that may hide a triangle, such as `F 1 2 3`, is refused, and a file that's wrapped or partly zeroed is read whole or not at all. Lines with other keywords are passed over unread, so a face that has run onto the end of one is lost.
 - Reflections are smooth. On domes with ten layouts of creases, no vertex moves an eighth of the tolerance against its neighbors' average, even at an anchor or a rim. The worst kink between two triangles is under a fifth of plain rounding's worst. At the tip of a crease that stops in mid-panel there's a slight dimple, and the limit is two fifths.
-- The shape matches a plain least-squares solver's, so an anchor leaves no dimple.
+- The shape matches a plain least-squares solver's, so an anchor on a surface leaves no dimple.
 - Files that are changed or cut short are refused, and forged ones don't crash the decoder. A small file can stand for a huge mesh, though, and the decoder doesn't limit its memory.
-- The pictures, the printed figures, and that an input is never overwritten.
+- The pictures, the printed figures, and that an output never overwrites the input or the other output.
 
 ## The code
 
