@@ -1,4 +1,3 @@
-import arrays
 import ./normals { corner_normals }
 import ./sample
 
@@ -54,14 +53,14 @@ test "a triangle covers just the samples that are inside it or on its edge" (
   places: [(u8, u8); 3],
 ) {
   halves = places.map(((x, y)) => (Int(x) % 48 - 24, Int(y) % 48 - 24))
-  corners = arrays.map([0, 1, 2], k => {
-    place = vec3(F64(halves[k].0), F64(halves[k].1), 0.0) / 2
+  corners = halves.map(((x, y)) => {
+    place = vec3(F64(x), F64(y), 0.0) / 2
     Corner { place, normal: vec3(0.0, 0.0, 1.0) }
   })
 
   nearest = List.filled(16 * 16, -F64.infinity())
   var canvas = Canvas { samples: Picture(16, 16, background), nearest, stripes: :crosswise }
-  canvas.fill(corners)
+  canvas.fill([corners[0], corners[1], corners[2]])
 
   for at, depth in canvas.nearest {
     (x, y) = (2 * (at % 16) - 15, 2 * (at / 16) - 15)
