@@ -1,23 +1,19 @@
 # Notes
 
 ## Open questions
-- **How is a crease marked?** SPEC.md names no mesh format. The program reads Wavefront OBJ, and takes each edge of an `l` line as a crease. Smoothing groups, stored normals and sharp angles mark nothing.
-- **What is plain rounding compared at?** At the same stated distance, and not at the same file size.
-- **May the tip of a crease leave a dimple?** Where a crease stops in the middle of a panel, its tip is averaged along the crease alone, and the surface hangs from it. On an evenly spaced mesh that can leave a kink as large as plain rounding's average one. It's allowed for now, even where the tip is the crease's own anchor, which is an exception to rule 5. Rounding such panels more finely should shrink it, and would make their files larger.
-- **May a strip between two creases lean?** If it's one edge wide, as a hem may be, its two sides err separately, and it can lean by up to the tolerance. Rounding creases more finely would lessen that, and cost bytes.
 - **Should seams be welded?** A panel that's exported as separate patches has two vertices at each place along a seam. They're coded apart, so the seam can open by up to twice the tolerance, which plain rounding never does. Welding would also join parts that only touch.
-- **Should `decode` limit its memory?** It doesn't, and a forged file of 1,000 bytes can take 2 GB before it's refused. A limit on vertices would stop that, and would also refuse real meshes above it.
-- **Should wrapped lines be joined?** OBJ lets a backslash continue a line. For a vertex, a face or a crease that's refused, so such a file has to be exported without wrapping.
 
 ## Rules that must always hold
 1. I get my triangle list back exactly: the same triangles, in the same order, with the same corners.
 2. Every decoded vertex is within the distance that I stated of its original.
 3. Smoothing never crosses an edge that I marked as a crease.
 4. Each new anchor goes to the vertex with the greatest remaining error.
-5. An anchor holds its vertex precisely, and leaves no dimple in the reflections.
+5. An anchor holds its vertex precisely, and leaves no dimple in the reflections. The tip of a crease that stops in the middle of a panel may leave a slight one, even where it's an anchor.
 6. A damaged file is refused, and isn't decoded into some other shape.
 
 ## Other rules
+- Each edge of an `l` line is a crease. Smoothing groups, stored normals and sharp angles mark nothing.
+- Plain rounding is compared at the same tolerance, and not at the same file size.
 - Only positions, triangles and creases are kept. Normals, textures, colors and groups are dropped. Creases come back in order, as an `l` line for each edge.
 - A face that isn't a triangle, a crease that isn't a triangle's edge, an index of a vertex further down the file, and a file with no triangles are all refused.
 - A line that may hide a vertex, a face or a crease is refused too: one with a carriage return in the middle, a vertex that's followed by anything but numbers, a corner with anything but indexes and slashes, a zero byte, no keyword, or a garbled one such as `F`, `f1`, `fo` or an `f` after a stray byte-order mark.
@@ -27,7 +23,9 @@
 - An anchor is precise to a ten-thousandth of the tolerance.
 - A junction of creases, a crease that meets no junction, and a surface that touches no crease each start with an anchor at their first vertex, since they have no position without one. The printed count includes those.
 - Crease vertices stay within about half of the tolerance. Smoothing may go around the end of a crease that stops in the middle of a panel.
+- A strip that's one edge wide between two creases, such as a hem, may lean, within the tolerance.
 - In the picture, triangles that are repeated or wound the wrong way leave no mark. An edge that three or more triangles share is drawn sharp.
 - `decode` refuses a forged file with a crease that isn't a triangle's edge.
+- `decode` has no limit on memory, so a small forged file can take gigabytes before it's refused.
 - Outputs replace existing files, whole or not at all, but never the input or each other. The panel file is saved before the picture.
 - The exit code is 2 for a wrong command line, and 1 for bad input or a file that can't be read or written.
