@@ -49,6 +49,9 @@ expect problem_with("f 1/1 2/2 3/3\u{a0}4/4") == :bad_index
 expect problem_with("vn 0 0\u{0}\u{0} 4") == :zero_byte
 expect problem_with(each("surf 0 1 0 1 1 2 3 4", "call door.obj")) == :other_geometry
 
+// Nor may a face or a crease that has run onto a normal, a texture coordinate or a smoothing group.
+expect problem_with(each("vn 0 0 1f 1 3 4", "vt 0 1f 1 3 4", "s 1l 1 3")) == :joined_lines
+
 // These hide nothing.
 expect problem_with(each("v 2 2 2 0.5 nan 1", "v 2 2 2\r\r", "g f l v", "vt 0 1", "lod 1")) is none
 expect problem_with(each("curv 0 1 1 \\\r\n2 3\\\n4", "curv2 1 2", "c_interp on", "vt2 1")) is none
