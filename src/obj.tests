@@ -84,6 +84,26 @@ test "however a line is wrapped or its words are parted, the mesh is read whole 
   }
 }
 
+// After a name or a comment, a lost statement can't be told from text, so those aren't tried.
+test "whatever statement runs onto a line of numbers, the mesh is read whole or refused" {
+  first =
+    each("v 1 1 1", "f 1 2 3", "l 1 2", "vn 0 0 1", "vn nan nan nan", "vt 0 1", "s 1", "s off")
+  second = each("v 2 2 2", "f 1 2 4", "f 1/1 2/2 -1/3", "l 1 3", "l 1 2 3")
+  joined = "{first}{each("", " ", "\t")}{second}"
+  whole = parse("{square}{first}\n{second}\n")
+
+  // The line may also have been wrapped, at any one of its gaps.
+  var lines = [joined].list()
+  for at, byte in joined.bytes {
+    if byte == ' ' { lines.push("{joined[..at]} \\\n{joined[at..]}") }
+  }
+
+  for line in lines {
+    found = parse("{square}{line}\n") catch _ { continue }
+    expect found == whole
+  }
+}
+
 test "wherever a block of the file turns to zeros, the mesh is read whole or refused" {
   (text, size) = (exported(each("", "/1/1")), each(1, 8, 30))
   for at in 0..text.size {
