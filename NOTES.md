@@ -17,6 +17,7 @@
 - Only positions, triangles and creases are kept. Normals, textures, colors and groups are dropped. Creases come back in order, as an `l` line for each edge.
 - A face that isn't a triangle, a crease that isn't a triangle's edge, an index of a vertex further down the file, and a file with no triangles are all refused.
 - A line that may hide a vertex, a face or a crease is refused too: one with a carriage return in the middle, a vertex that's followed by anything but numbers, a corner with anything but indexes and slashes, a zero byte, no keyword, or a garbled one such as `F`, `f1`, `fo` or an `f` after a stray byte-order mark.
+- So is a `vn` or `vt` line with more than three words after its keyword, and an `s` line with more than one, whatever the words are. A comment or a continuing backslash isn't counted. The words on the lines that continue it are, unless one begins with `v`, `f`, `l`, `vn`, `vt` or `s`, which always starts a new statement.
 - A `v`, `f` or `l` line that's continued with a backslash is refused, and so are `surf` and `call`. Other statements may be continued.
 - Unused vertices, and repeated or degenerate triangles, are kept. Vertices in the same place aren't welded.
 - The tolerance is from 1e-30 to 1e30, and no coordinate may be more than a billion times it.

@@ -21,6 +21,8 @@ Tilt is how far the triangles have turned. fender.png shows striped reflections 
 
 The input is a Wavefront OBJ file of triangles, and the tolerance is a straight-line distance in its units. To mark a crease, list its vertices on an `l` line, as in `l 4 5 6`.
 
+If a line break is lost, so that a face or a crease runs onto a `vn`, `vt` or `s` line and gives it too many words, the file is refused. After a name or a comment, as in `g doorf 1 3 4`, a lost face can't be told from text, so it's passed over without a word. So is one after any other keyword that isn't read, or one that leaves few enough words, as in `vt 0l 1 3`.
+
 An evenly spaced mesh like the sample takes 2 or 3 bits per vertex. An uneven one like a scan takes about 35, and more if its triangles are in no order. On four cores, meshes of 30,000 to 100,000 vertices took 1 to 10 seconds to encode, and those of a million took 30 to 90 seconds and 800 MB. Decoding takes about a third as long.
 
 ## What's proved, checked and tested
@@ -38,7 +40,7 @@ An evenly spaced mesh like the sample takes 2 or 3 bits per vertex. An uneven on
 
 **Only tested**
 - Valid input is accepted, and the encoder reaches the tolerance, on generated tangles and on large, awkward meshes. The large ones are measured from text to text, in exact decimals.
-- A line that may hide a triangle, such as `F 1 2 3`, is refused, and a file that's wrapped or partly zeroed is read whole or not at all. Lines with other keywords are passed over unread, so a face that has run onto the end of one is lost.
+- A line that may hide a triangle, such as `F 1 2 3`, is refused, and a file that's wrapped or partly zeroed is read whole or not at all. So is one in which a statement has run onto a whole `v`, `f`, `l`, `vn` or `s` line, or a `vt` line of two or three numbers.
 - Reflections are smooth. On domes with ten layouts of creases, no vertex moves an eighth of the tolerance against its neighbors' average, even at an anchor or a rim. The worst kink between two triangles is under a fifth of plain rounding's worst. At the tip of a crease that stops in mid-panel there's a slight dimple, and the limit is two fifths.
 - The shape matches a plain least-squares solver's, so an anchor on a surface leaves no dimple.
 - Files that are changed or cut short are refused, and forged ones don't crash the decoder. A small file can stand for a huge mesh, though, and the decoder doesn't limit its memory.

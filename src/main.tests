@@ -79,6 +79,22 @@ test "bad input is refused, and nothing is written" with scenarios {
   })
 }
 
+test "a face or a crease that ran onto another line is refused, but odd normals aren't"
+    with scenarios {
+  scenarios.run(main, autostart: false, () => {
+    corners = "v 0 0 0\nv 10 0 0\nv 10 10 0\nv 0 10 0\n"
+    write_file("normal.obj", corners + "f 1 2 3\nvn 0 0 1f 1 3 4\n")
+    write_file("group.obj", corners + "f 1 2 3\nf 1 3 4\ns 1l 1 3\n")
+    expect_refusal("encode normal.obj -t 0.1 -o out", "line 6: two lines seem to have run together")
+    expect_refusal("encode group.obj -t 0.1 -o out", "line 7: two lines seem to have run together")
+
+    odd = "s off # flat part\nvt 0 0 0\nvn nan -nan(ind) nan\nvn 0 0 1 # up\n"
+    write_file("nan.obj", corners + odd + "f 1 2 3\nf 1 3 4\n")
+    encoded = run_command("encode nan.obj -t 0.1 -o out")
+    expect encoded.exit_code == 0 and encoded.stderr.contains("2 triangles")
+  })
+}
+
 test "an input is never overwritten" with scenarios {
   with_fender(() => {
     expect_refusal("encode fender.obj -t 1 -o ./fender.obj", "an output would overwrite fender.obj")

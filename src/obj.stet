@@ -35,14 +35,17 @@ pub fn parse(text: [u8]) -> Mesh {
   spec lines = without_mark(text).parts('\n')
   var parsed = Mesh { positions: [], triangles: [] }
   var number = 0, crease_lines = List<Int>(), is_continuation = false
+  var spare_words: Size? = none
   for line in without_mark(text).split('\n') {
     invariant 0 <= number <= lines.size and _rest.remaining() == lines[number..]
     invariant is_stated_by(lines[..number], parsed)
 
     number += 1
     check_line(line, is_continuation) catch problem { fail BadLine { number, problem } }
+    spare_words = count_words(line, spare_words) catch problem { fail BadLine { number, problem } }
     add_line(edit parsed, line) catch problem { fail BadLine { number, problem } }
     is_continuation = runs_on(line)
+    if not is_continuation { spare_words = none }
     crease_lines.grow_to(parsed.creases.size, number)
   }
 
@@ -71,6 +74,27 @@ fn check_line(line: [u8], is_continuation: Bool) {
   } else if not is_continuation and not is_keyword(keyword) {
     fail Problem.no_keyword
   }
+}
+
+// A normal, a texture coordinate or a smoothing group with too many words has had another line run
+// onto it. The words themselves aren't judged, since exporters write normals such as "nan".
+//
+// Returns how many more words the statement may have, or none if it has no limit. `carried` is that
+// answer for the line which this one continues.
+fn count_words(line: [u8], carried: Size?) -> Size? {
+  statement = line.cut('#').0.trim_end()
+  words = (statement.strip_suffix("\\") else statement).words()
+  keyword = words.first() else return carried
+
+  // These limits include the keyword.
+  limit = match keyword {
+    "vn" | "vt" => 4
+    "s" => 2
+    "v" | "f" | "l" => return none
+    else => try carried
+  }
+
+  Size.of(limit - words.count()) else fail Problem.joined_lines
 }
 
 fn runs_on(line: [u8]) -> Bool { line.cut('#').0.trim_end().ends_with("\\") }

@@ -56,6 +56,19 @@ expect problem_with(each("vn 0 0 1f 1 3 4", "vt 0 1f 1 3 4", "s 1l 1 3")) == :jo
 expect problem_with(each("v 2 2 2 0.5 nan 1", "v 2 2 2\r\r", "g f l v", "vt 0 1", "lod 1")) is none
 expect problem_with(each("curv 0 1 1 \\\r\n2 3\\\n4", "curv2 1 2", "c_interp on", "vt2 1")) is none
 expect problem_with(each("vn -nan(ind) 1.#QNAN 0", "f 1 2 4 # C:\\", "o door\\")) is none
+expect problem_with(each("s off # flat part", "vt 0 0 0", "vn nan -nan(ind) nan", "s")) is none
+expect problem_with(each("vn 0 0 1 # up", "vn 0 0 1 \\", "s 1 \\\r", "vn 0 \\\n\\\n0 1")) is none
+expect problem_with(each("vn 0 0 1 \\\nvn 0 1 0", "s 1\ng a b c", "vt 0 1 \\\n\ng a b")) is none
+
+// These may, but it can't be told.
+expect problem_with(each("g doorf 1 2 4", "usemtl redl 1 3", "vn 0 0 1 # upf 1 2 4")) is none
+
+test "a wrapped statement is refused at the line that has a word too many" {
+  expect parse(each("vn 0 \\\n0\\\n1 1", "s \\\n\\\n1 1")) fails BadLine {
+    number: 3,
+    problem: :joined_lines,
+  }
+}
 
 // Returns a file whose corners each end in `suffix`. Its last vertex is unused, so that losing one
 // leaves every index in range.
