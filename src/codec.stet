@@ -61,8 +61,19 @@ pub fn encode(original: Mesh, tolerance: Tolerance) -> Encoded fails EncodeError
   claim if succeeds { identical(decode(result.bytes), result.decoded) }
   claim if succeeds { is_faithful(original, result.decoded, tolerance) }
 
-  // So do these. The file has just the offsets and anchors that were chosen, and each anchored
-  // vertex decodes to within a ten-thousandth of the tolerance.
+  // Vertices that go in at the same place come back at exactly the same place.
+  claim if succeeds {
+    every a, here in original.positions {
+      every b, there in original.positions {
+        if here == there {
+          identical(result.decoded.positions[a], result.decoded.positions[b])
+        }
+      }
+    }
+  }
+
+  // These are checked too. The file has just the offsets and anchors that were chosen, and each
+  // anchored vertex decodes to within a ten-thousandth of the tolerance.
   claim if succeeds {
     (saved, own_grid) = (read_contents(result.bytes), Grid(tolerance))
     saved.coded == geometry.encode(

@@ -1,5 +1,7 @@
 import vectors { vec3 }
-import ./fixtures { Layout, creased_dome, creases_for, uneven_dome }
+import ./fixtures {
+  Layout, creased_dome, creases_for, crowded_tangle, loosened, slowly_welded, uneven_dome,
+}
 import ./obj
 import ./sample
 
@@ -44,6 +46,32 @@ test "an empty mesh, and one that spans the whole grid, come back" {
   far = vec3(999_999_000.0, -999_999_000.0, 0.0)
   expect_round_trip(Mesh { positions: [far, -far, far], triangles: [[0, 1, 2]] }, 0.999_999)
   expect encode(Mesh { positions: [far / 2, far], triangles: [] }, 0.9) fails :out_of_reach(1)
+}
+
+fn expect_to_decode_as_welded(original: Mesh, tolerance: Tolerance) {
+  expect_round_trip(original, tolerance)
+
+  welded = slowly_welded(original)
+  (own, model) = (encode(original, tolerance), encode(welded, tolerance))
+  expect own.anchor_count == model.anchor_count
+
+  (decoded, expected) = (decode(own.bytes), decode(model.bytes))
+  for at, position in original.positions {
+    kept = welded.positions.find(position) else panic("its first copy is kept")
+    expect decoded.positions[at] == expected.positions[kept]
+  }
+}
+
+test "in any tangle, each vertex decodes to just where it does in the welded mesh" (
+  places: List<(u8, u8)>,
+  faces: List<(u8, u8, u8, Bool)>,
+) {
+  expect_to_decode_as_welded(crowded_tangle(places, faces), 0.3)
+}
+
+test "so do loose triangles, with any layout of creases marked on one side" {
+  dome = Mesh { ..uneven_dome(16), creases: creases_for(each(Layout.all), 16) }
+  expect_to_decode_as_welded(loosened(dome), 0.0164)
 }
 
 // The grid is coarsest beside the tolerance at a power of ten, and floats are coarsest far out.

@@ -2,7 +2,7 @@
 import random
 import vectors { vec3 }
 import ./grid { Grid, Point, Tolerance }
-import ./mesh { Edge, Mesh, Vertex }
+import ./mesh { Edge, Mesh, Position, Triangle, Vertex, sides }
 import ./pieces { Piece }
 import ./sample
 
@@ -55,6 +55,52 @@ fn path(cells: Size, stops: [(Int, Int)]) -> List<Edge> {
   }
 
   edges
+}
+
+// Gives each triangle three vertices of its own, as an STL file does. Each crease is marked on just
+// the last triangle that has it.
+pub fn loosened(whole: Mesh) -> Mesh {
+  var loose = Mesh { positions: [], triangles: [] }, loose_sides = Map<Edge, Edge>()
+  for triangle in whole.triangles {
+    first = Vertex(loose.positions.size)
+    own: Triangle = [first, first + 1, first + 2]
+    loose.triangles.push(own)
+    for vertex in triangle { loose.positions.push(whole.positions[vertex]) }
+    for k, side in sides(triangle) { loose_sides[side] = sides(own)[k] }
+  }
+
+  Mesh { ..loose, creases: whole.creases.map(crease => loose_sides[crease]) }
+}
+
+// A slow model of welding. Each later copy is removed, and its triangles and creases use the first.
+pub fn slowly_welded(whole: Mesh) -> Mesh {
+  var positions = List<Position>()
+  for position in whole.positions { _ = positions.push_unique(position) }
+
+  kept = whole.positions.map(position => Vertex(positions.find(position) else panic("it's kept")))
+  Mesh {
+    positions,
+    triangles: whole.triangles.map(([a, b, c]) => [kept[a], kept[b], kept[c]]),
+    creases: whole.creases.map(crease => Edge(kept[crease.low], kept[crease.high])),
+  }
+}
+
+// A tangle whose vertices have few places to be in, so that many are copies. Some of those places
+// are very close to each other, and some are written in two ways.
+pub fn crowded_tangle(places: [(u8, u8)], faces: [(u8, u8, u8, Bool)]) -> Mesh {
+  coordinates = [0.0, -0.0, 1e-9, 3.7, -3.7, 41.3]
+  var tangle = Mesh { positions: [vec3(0.0, 0.0, 0.0)], triangles: [] }
+  for (a, b) in places {
+    tangle.positions.push(vec3(coordinates[a % 6], coordinates[b % 4], coordinates[b / 4 % 3]))
+  }
+
+  count = u32(tangle.positions.size)
+  for (a, b, c, is_creased) in faces {
+    tangle.triangles.push([a % count, b % count, c % count])
+    if is_creased { tangle.creases.push(Edge(a % count, b % count)) }
+  }
+
+  tangle
 }
 
 pub fn points_of(whole: Mesh, tolerance: Tolerance) -> List<Point> {
