@@ -1,11 +1,15 @@
 // Turns a mesh into a panel file, and back. The file has:
 //
-//   4 bytes   "SBP1"
+//   4 bytes   "SBP1", or "SBP2" if some vertices are copies of others
 //   8 bytes   the tolerance, as a little-endian F64, which sets the grid
-//   the body  range coded: the numbers of vertices, triangles and creases, then the triangles, the
-//             creases and the pieces
+//   the body  range coded: the numbers of places, triangles and creases, the welded triangles, the
+//             copies if it's SBP2, the creases as the input numbered them, and the pieces
 //   4 bytes   the CRC-32 of all that, little-endian
+//
+// The pieces are the welded mesh's. In SBP1 each vertex has a place of its own, even in a file from
+// before meshes were welded.
 import crc
+import ./copy_stream
 import ./fit { CodedPiece, is_anchored }
 import ./geometry
 import ./grid { Grid, Point, Tolerance }
@@ -14,10 +18,15 @@ import ./piece_stream
 import ./pieces { Piece, is_cut }
 import ./range_coder { Damaged, Decoder, Encoder, NumberModel, max_bits_per_byte }
 import ./triangle_stream
+import ./welding { Place, Welding }
 
-const signature = "SBP1"
-const header_size = signature.size + 8
+const signature_size = 4
+const header_size = signature_size + 8
 const checksum_size = 4
+
+fn signature(has_copies: Bool) -> Str {
+  if has_copies { "SBP2" } else { "SBP1" }
+}
 
 pub type EncodeError = out_of_reach(Size) | unstable
 
@@ -44,15 +53,20 @@ pub DecodeError is Shown {
 // What a panel file holds, before any shape is worked out from it.
 type Contents {
   grid: Grid,
-  vertex_count: Size,
+  welding: Welding,
   triangles: List<Triangle>,
   creases: List<Edge>,
   all_pieces: List<Piece>,
   coded: List<CodedPiece>,
 }
-  // The decoder cuts the mesh at the very creases that it returns.
-  claim @all_pieces == pieces.split(@vertex_count, @triangles, @creases)
-  claim is_cut(@all_pieces, @vertex_count) and @coded.size == @all_pieces.size
+  // The decoder cuts the welded mesh at the very creases that it returns.
+  claim @all_pieces == split_welded(@welding, @triangles, @creases)
+  claim is_cut(@all_pieces, @welding.first_copies.size) and @coded.size == @all_pieces.size
+
+fn split_welded(welding: Welding, triangles: [Triangle], creases: [Edge]) -> List<Piece> {
+  place_count = welding.first_copies.size
+  pieces.split(place_count, welding.weld_triangles(triangles), welding.weld_creases(creases))
+}
 
 pub data Encoded { bytes: List<u8>, decoded: Mesh, anchor_count: Size }
 
@@ -72,15 +86,16 @@ pub fn encode(original: Mesh, tolerance: Tolerance) -> Encoded fails EncodeError
     }
   }
 
-  // These are checked too. The file has just the offsets and anchors that were chosen, and each
-  // anchored vertex decodes to within a ten-thousandth of the tolerance.
+  // These are checked too. The file has just the welding, offsets and anchors that were chosen, and
+  // each anchored vertex decodes to within a ten-thousandth of the tolerance.
   claim if succeeds {
     (saved, own_grid) = (read_contents(result.bytes), Grid(tolerance))
-    saved.coded == geometry.encode(
-      saved.all_pieces,
-      snap_all(own_grid, original.positions),
-      own_grid.radius(),
-    )
+    saved.welding == Welding(original.positions)
+      and saved.coded == geometry.encode(
+        saved.all_pieces,
+        snap_places(own_grid, original.positions, saved.welding),
+        own_grid.radius(),
+      )
   }
 
   claim if succeeds {
@@ -91,28 +106,23 @@ pub fn encode(original: Mesh, tolerance: Tolerance) -> Encoded fails EncodeError
   }
 
   grid = Grid(tolerance)
-  points = snap_all(grid, original.positions)
-  all_pieces = pieces.split(points.size, original.triangles, original.creases)
+  welding = Welding(original.positions)
+  points = snap_places(grid, original.positions, welding)
+  all_pieces = split_welded(welding, original.triangles, original.creases)
   coded = geometry.encode(all_pieces, points, grid.radius()) catch _ { fail :unstable }
 
-  var body = Encoder(), counts = NumberModel()
-  for count in [points.size, original.triangles.size, original.creases.size] {
-    body.put_number(edit counts, count)
-  }
-
-  triangle_stream.write(edit body, original.triangles, points.size)
-  write_creases(edit body, original.creases)
-  piece_stream.write(edit body, all_pieces, coded)
-  bytes = wrap_body(tolerance, body.finish())
+  body = write_body(original, welding, all_pieces, coded)
+  bytes = wrap_body(welding.has_copies(), tolerance, body)
 
   saved = read_contents(bytes) catch _ { panic("the encoder's own output can't be read") }
+  if saved.welding != welding { panic("the file doesn't have the copies that were found") }
   if saved.coded != coded { panic("the file doesn't have the code that was chosen") }
 
   decoded = saved.to_mesh() catch _ { panic("the encoder's own output doesn't decode") }
   if not is_faithful(original, decoded, tolerance) { panic("the decoded mesh isn't faithful") }
 
   // The file was cut into the pieces that were coded.
-  prove saved.vertex_count == points.size and saved.all_pieces == all_pieces
+  prove saved.all_pieces == all_pieces
 
   anchored = saved.anchored_vertices()
   for vertex in anchored {
@@ -139,14 +149,34 @@ pub fn is_faithful(original: Mesh, decoded: Mesh, tolerance: Tolerance) -> Bool 
   })
 }
 
-fn snap_all(grid: Grid, positions: [Position]) -> List<Point> fails EncodeError {
-  var points = List<Point>()
-  for at, position in positions { points.push(grid.snap(position) else fail :out_of_reach(at)) }
-  points
+fn snap_places(grid: Grid, positions: [Position], welding: Welding) -> List<Point>
+    fails EncodeError {
+  welding.first_copies.map(
+    vertex => grid.snap(positions[vertex]) else fail EncodeError.out_of_reach(vertex)
+  )
 }
 
-fn wrap_body(tolerance: F64, body: [u8]) -> List<u8> {
-  var bytes = copy signature.bytes
+fn write_body(
+  original: Mesh,
+  welding: Welding,
+  all_pieces: [Piece],
+  coded: [CodedPiece],
+) -> List<u8> {
+  place_count = welding.first_copies.size
+  var body = Encoder(), counts = NumberModel()
+  for count in [place_count, original.triangles.size, original.creases.size] {
+    body.put_number(edit counts, count)
+  }
+
+  triangle_stream.write(edit body, welding.weld_triangles(original.triangles), place_count)
+  if welding.has_copies() { copy_stream.write(edit body, welding, original.triangles) }
+  write_creases(edit body, original.creases)
+  piece_stream.write(edit body, all_pieces, coded)
+  body.finish()
+}
+
+fn wrap_body(has_copies: Bool, tolerance: F64, body: [u8]) -> List<u8> {
+  var bytes = copy signature(has_copies).bytes
   bytes.put_le64(tolerance.bits())
   bytes.extend(body)
   bytes.put_le32(crc.crc32(0, bytes))
@@ -163,70 +193,82 @@ pub fn decode(bytes: [u8]) -> Mesh fails DecodeError {
 }
 
 fn read_contents(bytes: [u8]) -> Contents fails DecodeError {
-  if not bytes.starts_with(signature) { fail :not_a_panel }
+  has_copies = bytes.starts_with(signature(has_copies: true))
+  if not bytes.starts_with(signature(has_copies)) { fail :not_a_panel }
   end = bytes.size - checksum_size
   if end < header_size or crc.crc32(0, bytes[..end]) != bytes.load_le32(end) { fail :damaged }
 
-  tolerance = Tolerance.of(F64.from_bits(bytes.load_le64(signature.size))) else fail :damaged
-  read_body(bytes[header_size..end], Grid(tolerance)) catch _ { fail :damaged }
+  tolerance = Tolerance.of(F64.from_bits(bytes.load_le64(signature_size))) else fail :damaged
+  read_body(bytes[header_size..end], Grid(tolerance), has_copies) catch _ { fail :damaged }
 }
 
-fn read_body(bytes: [u8], grid: Grid) -> Contents {
+fn read_body(bytes: [u8], grid: Grid, has_copies: Bool) -> Contents {
   var body = Decoder(bytes), counts = NumberModel()
 
   // Everything that's counted takes at least a bit, so a false count is caught before it's used.
   count_limit = min(bytes.size * max_bits_per_byte, 1 << 32)
-  vertex_count = body.number_below(edit counts, count_limit)
+  place_count = body.number_below(edit counts, count_limit)
   triangle_count = body.number_below(edit counts, count_limit)
   crease_count = body.number_below(edit counts, count_limit)
 
-  triangles = triangle_stream.read(edit body, triangle_count, vertex_count)
-  creases = read_creases(edit body, crease_count, vertex_count)
-  all_pieces = pieces.split(vertex_count, triangles, creases)
+  welded = triangle_stream.read(edit body, triangle_count, place_count)
+  (welding, triangles) = if has_copies {
+    copy_stream.read(edit body, welded, place_count)
+  } else {
+    (Welding.apart(place_count), welded)
+  }
+
+  creases = read_creases(edit body, crease_count, welding.places.size)
+  all_pieces = split_welded(welding, triangles, creases)
   coded = piece_stream.read(edit body, all_pieces)
   if not body.is_at_end() { fail Damaged {} }
 
-  Contents { grid, vertex_count, triangles, creases, all_pieces, coded }
+  Contents { grid, welding, triangles, creases, all_pieces, coded }
 }
 
 fn Contents.to_mesh(self) -> Mesh fails DecodeError {
   // Nothing moves a point after it's decoded, so what's proved of points is true of positions.
   claim if succeeds {
-    every vertex, point in geometry.decode(@all_pieces, @coded, @vertex_count) {
-      identical(result.positions[vertex], @grid.position(point))
+    points = geometry.decode(@all_pieces, @coded, @welding.first_copies.size)
+    every vertex, place in @welding.places {
+      identical(result.positions[vertex], @grid.position(points[place]))
     }
   }
 
   claim if succeeds {
-    result.positions.size == @vertex_count
+    result.positions.size == @welding.places.size
       and result.triangles == @triangles
       and result.creases == @creases
   }
 
   // The encoder never writes a piece that's unstable, so one of those is damage too.
-  points = geometry.decode(@all_pieces, @coded, @vertex_count) catch _ { fail :damaged }
+  points = geometry.decode(@all_pieces, @coded, @welding.first_copies.size) catch _ {
+    fail :damaged
+  }
+
   Mesh {
-    positions: points.map(point => @grid.position(point)),
+    positions: @welding.places.map(place => @grid.position(points[place])),
     triangles: @triangles,
     creases: @creases,
   }
 }
 
+// Returns the first copy at each anchored place.
 fn Contents.anchored_vertices(self) -> List<Vertex> {
   // The check on precision goes by this list, so it has to leave out no anchor.
   claim every at, piece in @all_pieces {
-    every member, vertex in piece.vertices {
-      if is_anchored(member, piece, @coded[at]) { result.has(vertex) }
+    every member, place in piece.vertices {
+      if is_anchored(member, piece, @coded[at]) { result.has(@welding.first_copies[place]) }
     }
   }
 
-  var anchored = List<Vertex>()
+  var anchored = List<Place>()
   for at, piece in @all_pieces {
     if piece.is_loose() { anchored.push(piece.vertices[0]) }
     for anchor in @coded[at].anchors { anchored.push(piece.vertices[anchor.member]) }
   }
 
-  anchored
+  anchored.map(place => @welding.first_copies[place])
 }
 
 // Creases mostly come in chains, so each end is stored as a jump from the end before it.

@@ -74,6 +74,13 @@ test "so do loose triangles, with any layout of creases marked on one side" {
   expect_to_decode_as_welded(loosened(dome), 0.0164)
 }
 
+test "a vertex that's out of reach is named by its own number, after any copies" {
+  (near, far) = (vec3(1.0, 2.0, 3.0), vec3(2e9, 0.0, 0.0))
+  expect encode(Mesh { positions: [near, near, far, far], triangles: [] }, 1.0) fails :out_of_reach(
+    2
+  )
+}
+
 // The grid is coarsest beside the tolerance at a power of ten, and floats are coarsest far out.
 test "in a decoded file, each anchor is within a ten-thousandth of the tolerance" {
   (tolerance, scale) =
@@ -131,7 +138,7 @@ test "bending one crease changes none of the others that it meets" {
 }
 
 test "any changed, missing or extra byte is noticed" {
-  bytes = encode(creased_dome(3), 0.1).bytes
+  bytes = encode(each(creased_dome(3), loosened(creased_dome(3))), 0.1).bytes
   for at in 0..bytes.size {
     var changed = copy bytes
     changed[at] ^= 0x10
@@ -148,15 +155,18 @@ test "any changed, missing or extra byte is noticed" {
 }
 
 test "a forged file with a correct checksum doesn't crash the decoder" {
-  bytes = encode(each(creased_dome(2), uneven_dome(2)), 0.1).bytes
+  (original, has_copies) =
+    each((creased_dome(2), false), (uneven_dome(2), false), (loosened(creased_dome(2)), true))
+  bytes = encode(original, 0.1).bytes
   body = bytes[header_size..bytes.size - checksum_size]
-  expect decode(wrap_body(F64.nan(), body)) fails :damaged
-  expect decode(wrap_body(0.1, body + [0])) fails :damaged
+  expect wrap_body(has_copies, 0.1, body) == bytes
+  expect decode(wrap_body(has_copies, F64.nan(), body)) fails :damaged
+  expect decode(wrap_body(has_copies, 0.1, body + [0])) fails :damaged
 
   for bit in 0..8 * body.size {
     var forged = copy body
     forged[bit / 8] ^= u8(1) << (bit % 8)
-    _ = decode(wrap_body(0.1, forged)) catch :damaged { continue }
+    _ = decode(wrap_body(has_copies, 0.1, forged)) catch :damaged { continue }
   }
 }
 
@@ -166,4 +176,11 @@ const saved_fender: [u8] = embed "../test/fender.sbp"
 
 test "a saved file still decodes to exactly the same mesh" {
   expect crc.crc32(0, obj.write(decode(saved_fender))) == 0xe167b8c6
+}
+
+// This is the mesh of main.tests' two patches, at 0.5, from before meshes were welded.
+const saved_open_seam: [u8] = embed "../test/open_seam.sbp"
+
+test "so does one whose seam was coded apart" {
+  expect crc.crc32(0, obj.write(decode(saved_open_seam))) == 0x062f6500
 }
