@@ -3,20 +3,23 @@ import parallel
 import ./mesh { Mesh }
 import ./normals { corner_normals }
 import ./picture { Picture, letter_height, letter_width }
+import ./welding { Welding }
 import ./winding { wind_alike }
 import ./zebra { Stripes, View, background, picture_width }
 
 const heading_height = 2 * letter_height
 
-// All three have the same triangles and are seen from the same place, so any difference in their
-// stripes is one of shape.
+// All three are welded as the original is, have the same triangles and are seen from the same
+// place, so any difference in their stripes is one of shape.
 pub fn draw(original: Mesh, rounded: Mesh, decoded: Mesh) -> Picture {
-  triangles = wind_alike(original.triangles)
-  view = View(Mesh { ..original, triangles })
+  welding = Welding(original.positions)
+  triangles = wind_alike(welding.weld_triangles(original.triangles))
+  welded = Mesh { ..welding.weld(original), triangles }
+  view = View(welded)
   columns = [
-    draw_column(view, Mesh { ..original, triangles }, "ORIGINAL"),
-    draw_column(view, Mesh { ..rounded, triangles }, "PLAIN ROUNDING"),
-    draw_column(view, Mesh { ..decoded, triangles }, "SMOOTH CODER"),
+    draw_column(view, welded, "ORIGINAL"),
+    draw_column(view, Mesh { ..welding.weld(rounded), triangles }, "PLAIN ROUNDING"),
+    draw_column(view, Mesh { ..welding.weld(decoded), triangles }, "SMOOTH CODER"),
   ]
 
   var sheet = Picture(columns.size * picture_width, columns[0].height, background)

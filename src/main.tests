@@ -2,6 +2,8 @@
 import server/scenarios {
   CommandResult, check_all_or_nothing, read_file, read_file_bytes, run_command, write_file,
 }
+import vectors { vec3 }
+import ./fixtures { loosened, slowly_welded }
 import ./mesh
 
 // Runs a test's commands on a machine that has a small fender in fender.obj.
@@ -97,6 +99,36 @@ test "a crease on one side of a seam is a crease for both" with scenarios {
     + "v 20 9.99424 20.01408\nv 30.00284 10.00284 15.99656\nv 40.00095 10.00671 5.98439\n"
     + "v 20 19.98848 14.03392\nv 30.00222 19.99646 9.03361\nv 40.01182 20.01182 0.01627\n"
   expect_seam_to_decode(vertices + rest, decoded + rest)
+}
+
+test "the counts go by the input, and the anchors, errors and picture by the welded mesh"
+    with scenarios {
+  scenarios.run(main, autostart: false, () => {
+    hood =
+      sample.sheet(4, 4, (x, y) => vec3(9.0 * x, y, -(x - 0.5).powi(2) - 0.3 * (y - 0.5).abs()))
+    loose = loosened(mesh.Mesh { ..hood, creases: sample.row_edges(4, 2) })
+    write_file("loose.obj", obj.write(loose))
+    write_file("welded.obj", obj.write(slowly_welded(loose)))
+    own_run = run_command("encode loose.obj -t 0.01 -o loose.sbp -p loose.png")
+    welded_run = run_command("encode welded.obj -t 0.01 -o welded.sbp -p welded.png")
+    (own, welded) = (own_run.stderr.lines(), welded_run.stderr.lines())
+
+    panel = read_file_bytes("loose.sbp") else panic("it wasn't written")
+    expect own[0] == "96 vertices, 32 triangles, 4 crease edges"
+    expect own[1].contains("({(8.0 * F64(panel.size) / 96.0).to_fixed(2)} bits per vertex)")
+    expect own[1].cut(')').1 == welded[1].cut(')').1 and own[2..] == welded[2..]
+    expect read_file_bytes("loose.png") is some(png) and read_file_bytes("welded.png") == png
+  })
+}
+
+test "a crease has to be an edge as the input numbers it" with scenarios {
+  scenarios.run(main, autostart: false, () => {
+    write_file("seam.obj", seam_vertices + seam_faces + "l 3 13\n")
+    expect_refusal(
+      "encode seam.obj -t 1 -o out",
+      "line 35: a crease has to follow the edges of triangles",
+    )
+  })
 }
 
 test "vertices that are merely close stay separate" with scenarios {
