@@ -79,6 +79,22 @@ def write_broom(name, blades, length):
         file.write(f"l {len(positions) - 1} {len(positions)}\n")
 
 
+def write_patches(name, whole, patch_of):
+    """Cuts a mesh into patches that each have their own vertices, and marks each crease on just one.
+    `patch_of` is given a triangle's number. Also writes that mesh welded, as welded.obj."""
+    for path, patch in ((name, patch_of), ("welded.obj", lambda _: 0)):
+        numbers, faces, sides = {}, [], {}
+        for at, face in enumerate(whole["f"]):
+            own = [numbers.setdefault((patch(at), vertex), len(numbers) + 1) for vertex in face]
+            faces.append(own)
+            for k in range(3):
+                sides[frozenset((face[k - 1], face[k]))] = sorted((own[k - 1], own[k]))
+        with open(path, "w") as file:
+            file.writelines("v %s %s %s\n" % tuple(whole["v"][int(v) - 1]) for _, v in numbers)
+            file.writelines("f %d %d %d\n" % tuple(face) for face in faces)
+            file.writelines("l %d %d\n" % tuple(sides[frozenset(ends)]) for ends in whole["l"])
+
+
 def check_round_trip(name, tolerance, max_bits_per_vertex, options=""):
     summary = run(f"encode {name} -t {tolerance} -o coded.sbp {options}")
     run("decode coded.sbp -o decoded.obj")
@@ -93,6 +109,18 @@ def check_round_trip(name, tolerance, max_bits_per_vertex, options=""):
     anchor_count = int(re.search(r"([0-9,]+) anchor", summary)[1].replace(",", ""))
     assert precise_count >= anchor_count > 0, (name, precise_count, anchor_count)
     assert 8 * os.path.getsize("coded.sbp") <= max_bits_per_vertex * len(original["v"]), name
+
+
+def check_seams(name, tolerance, max_bytes_per_copy):
+    """Each vertex decodes to just where it does in welded.obj, and the copies add little."""
+    run(f"encode welded.obj -t {tolerance} -o welded.sbp")
+    run("decode welded.sbp -o decoded.obj")
+    expected = dict(zip(map(tuple, read_obj("welded.obj")["v"]), read_obj("decoded.obj")["v"]))
+    check_round_trip(name, tolerance, 80)
+    positions = read_obj(name)["v"]
+    assert read_obj("decoded.obj")["v"] == [expected[tuple(was)] for was in positions], name
+    extra_size = os.path.getsize("coded.sbp") - os.path.getsize("welded.sbp")
+    assert extra_size < max_bytes_per_copy * (len(positions) - len(expected)), name
 
 
 def check_picture(name):
@@ -148,3 +176,19 @@ for degrees in (0, 20, 45, 90, 150):
 # Even the finest step rounds this hub's offset, and the ribbon magnifies that many times over.
 write_broom("broom.obj", 50_000, 50_000)
 check_round_trip("broom.obj", "0.001", 40)
+
+run("sample -o whole.obj")
+whole = read_obj("whole.obj")
+write_patches("loose.obj", whole, lambda at: at)
+check_seams("loose.obj", "0.2", 1)
+
+# This lists the fender's 80 rows of 320 triangles as 16 patches, one after another.
+order = sorted(range(len(whole["f"])), key=lambda at: (at // 320 // 20, at % 320 // 80))
+whole["f"] = [whole["f"][at] for at in order]
+write_patches("patches.obj", whole, lambda at: at // 1600)
+check_seams("patches.obj", "0.1", 1.5)
+
+# An STL file's triangles may be in any order.
+random.shuffle(whole["f"])
+write_patches("shuffled.obj", whole, lambda at: at)
+check_seams("shuffled.obj", "0.2", 1)
