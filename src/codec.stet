@@ -18,7 +18,7 @@ import ./piece_stream
 import ./pieces { Piece, is_cut }
 import ./range_coder { Damaged, Decoder, Encoder, NumberModel, max_bits_per_byte }
 import ./triangle_stream
-import ./welding { Place, Welding }
+import ./welding { Welding }
 
 const signature_size = 4
 const header_size = signature_size + 8
@@ -262,13 +262,15 @@ fn Contents.anchored_vertices(self) -> List<Vertex> {
     }
   }
 
-  var anchored = List<Place>()
+  var anchored = List<Vertex>()
   for at, piece in @all_pieces {
-    if piece.is_loose() { anchored.push(piece.vertices[0]) }
-    for anchor in @coded[at].anchors { anchored.push(piece.vertices[anchor.member]) }
+    if piece.is_loose() { anchored.push(@welding.first_copies[piece.vertices[0]]) }
+    for anchor in @coded[at].anchors {
+      anchored.push(@welding.first_copies[piece.vertices[anchor.member]])
+    }
   }
 
-  anchored.map(place => @welding.first_copies[place])
+  anchored
 }
 
 // Creases mostly come in chains, so each end is stored as a jump from the end before it.

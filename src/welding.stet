@@ -75,9 +75,26 @@ pub fn Welding.weld(self, whole: Mesh) -> Mesh {
 }
 
 pub fn Welding.weld_triangles(self, triangles: [Triangle]) -> List<Triangle> {
+  claim result.size == triangles.size and every at, triangle in triangles {
+    every corner, vertex in triangle { result[at][corner] == @places[vertex] }
+  }
+
   triangles.map(([a, b, c]) => [@places[a], @places[b], @places[c]])
 }
 
 pub fn Welding.weld_creases(self, creases: [Edge]) -> List<Edge> {
   creases.map(crease => Edge(@places[crease.low], @places[crease.high]))
+}
+
+// Whichever copies a crease is marked on, the welded mesh has it between any copies of its ends.
+pub proof fn crease_holds_for_every_copy(positions: [Position], creases: [Edge], a: Size, b: Size) {
+  require a < positions.size, b < positions.size
+  require every crease in creases { crease.high < positions.size }
+  claim if Welding(positions) returns welding and welding.weld_creases(creases) returns welded {
+    welded.size == creases.size and every at, crease in creases {
+      if positions[a] == positions[crease.low] and positions[b] == positions[crease.high] {
+        welded[at] == Edge(welding.places[a], welding.places[b])
+      }
+    }
+  }
 }
