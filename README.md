@@ -21,26 +21,30 @@ Tilt is how far the triangles have turned. fender.png shows striped reflections 
 
 The input is a Wavefront OBJ file of triangles, and the tolerance is a straight-line distance in its units. To mark a crease, list its vertices on an `l` line, as in `l 4 5 6`.
 
+Vertices whose three coordinates read as equal numbers are copies of one point, as along a seam between patches, or where parts only touch. `20` equals `2e1`, and `-0` equals `0`. **Vertices that are merely close stay separate,** so a seam between those can open by up to twice the tolerance. The coder works on the welded mesh, in which each later copy is replaced by the first. So a seam stays shut, and is smoothed across unless it's marked as a crease on either patch. The anchors, errors, tilts and picture are the welded mesh's. You still get back all of your vertices, triangles and creases, with your own numbers, and the report's counts and bits per vertex go by your file.
+
 If a line break is lost, so that a face or a crease runs onto a `vn`, `vt` or `s` line and gives it too many words, the file is refused. After a name or a comment, as in `g doorf 1 3 4`, a lost face can't be told from text, so it's passed over without a word. So is one after any other keyword that isn't read, or one that leaves few enough words, as in `vt 0l 1 3`.
 
-An evenly spaced mesh like the sample takes 2 or 3 bits per vertex. An uneven one like a scan takes about 35, and more if its triangles are in no order. On four cores, meshes of 30,000 to 100,000 vertices took 1 to 10 seconds to encode, and those of a million took 30 to 90 seconds and 800 MB. Decoding takes about a third as long.
+An evenly spaced mesh like the sample takes 2 or 3 bits per vertex. An uneven one like a scan takes about 35, and more if its triangles are in no order. Copies add little: the sample takes 5,196 bytes as loose triangles, and a copy along a seam between patches takes about a byte. On four cores, meshes of 30,000 to 100,000 vertices took 1 to 10 seconds to encode, and those of a million took 30 to 90 seconds and 800 MB. Decoding takes about a third as long.
 
 ## What's proved, checked and tested
 
 **Proved,** for any run that succeeds. The proofs about shape are in the coder's integer grid, whose unit is a ten-thousandth of the tolerance or less. Converting to and from that grid is only checked and tested.
 - **Reading.** The mesh has a vertex for each `v` line, a triangle for each `f` line and a crease edge for each step of an `l` line, in order and as they're written. That no other line hides one is only tested.
-- **Creases.** However you move the vertices on one side of a mesh's creases, the creases and the other side decode to exactly the same points. That's true of any layout, with junctions and closed loops. A vertex on a crease is only given neighbors along creases, a junction is given none, and any other vertex only ones that it shares a triangle with. That it's given all of those, and that the solver keeps to them within one piece, as around a crease that stops short, is only tested. (A piece is a junction, a run of crease, or a surface between creases.)
+- **Seams.** Vertices that go in at the same place come back at exactly the same place, and no others are welded. A crease that's marked on any copies is a crease of the welded mesh. The next three rules are about that mesh.
+- **Creases.** However you move the vertices on one side of a mesh's creases, without making or parting any copies, the creases and the other side decode to exactly the same points. That's true of any layout, with junctions and closed loops. A vertex on a crease is only given neighbors along creases, a junction is given none, and any other vertex only ones that it shares a triangle with. That it's given all of those, and that the solver keeps to them within one piece, as around a crease that stops short, is only tested. (A piece is a junction, a run of crease, or a surface between creases.)
 - **Choosing anchors.** Decode with the anchors that were chosen so far, and the next one goes to the whole mesh's greatest error, or to a tie. The file lists them piece by piece, so it's the next in that piece's list. They're added only while that error is too great. This leaves out the one anchor that a free piece starts with (see NOTES.md).
 - **Holding vertices.** An anchored vertex decodes to exactly its original grid point, a vertex on a crease to within half of the tolerance, and any other to within all of it.
 - **Damage.** A file whose CRC-32 is wrong is never decoded. One that's forged with a correct CRC may be.
 
 **Checked on every run.** It's proved that neither command can skip these checks, and not that they pass.
-- Before `encode` saves a panel file, it decodes it. The triangles and creases have to be exactly the input's, and the offsets and anchors exactly those that were chosen. Every vertex has to be within the tolerance, and every anchored one within a ten-thousandth of it. These distances are measured in floating point.
+- Before `encode` saves a panel file, it decodes it. The triangles and creases have to be exactly the input's, and the copies, offsets and anchors exactly those that were chosen. Every vertex has to be within the tolerance, and every anchored one within a ten-thousandth of it. These distances are measured in floating point.
 - Before `decode` saves OBJ text, it reads it back, and has to get exactly the decoded mesh.
 
 **Only tested**
 - Valid input is accepted, and the encoder reaches the tolerance, on generated tangles and on large, awkward meshes. The large ones are measured from text to text, in exact decimals.
-- A line that may hide a triangle, such as `F 1 2 3`, is refused, and a file that's wrapped or partly zeroed is read whole or not at all. So is one in which a statement has run onto a whole `v`, `f`, `l`, `vn` or `s` line, or a `vt` line of two or three numbers.
+- Each vertex decodes to just where it does if the mesh is welded beforehand, with the same report on anchors, errors and tilts, and the same picture. On loose triangles a copy takes under a byte. Two files from earlier builds decode as they did.
+- A line that may hide a triangle, such as `F 1 2 3`, is refused, and a file that's wrapped or partly zeroed is read whole or not at all. So is one in which a statement has run onto a whole `v`, `f`, `l`, `vn` or `s` line, or a `vt` line of two numbers.
 - Reflections are smooth. On domes with ten layouts of creases, no vertex moves an eighth of the tolerance against its neighbors' average, even at an anchor or a rim. The worst kink between two triangles is under a fifth of plain rounding's worst. At the tip of a crease that stops in mid-panel there's a slight dimple, and the limit is two fifths.
 - The shape matches a plain least-squares solver's, so an anchor on a surface leaves no dimple.
 - Files that are changed or cut short are refused, and forged ones don't crash the decoder. A small file can stand for a huge mesh, though, and the decoder doesn't limit its memory.
@@ -51,10 +55,11 @@ An evenly spaced mesh like the sample takes 2 or 3 bits per vertex. An uneven on
 | In src/ | Job |
 |-|-|
 | main, report, obj, mesh, sample | the commands, and meshes as text |
+| welding | which vertices are copies of one point |
 | neighbors, pieces | who is averaged with whom, and cutting at creases |
 | grid, shape, fit, geometry | offsets and anchors. Start at shape |
 | solver, laplacian, fixed_point | conjugate gradients with multigrid, in integers |
-| codec, triangle_stream, piece_stream, range_coder | the file format |
+| codec, triangle_stream, copy_stream, piece_stream, range_coder | the file format |
 | geometry_promises | the claims about a whole mesh's creases and anchors |
 | obj_meaning, piece_rules, fit_rules, geometry_rules | the terms and lemmas that claims use |
 | comparison, zebra, normals, winding, plain_rounding, picture | the reflection pictures |
