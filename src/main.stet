@@ -10,6 +10,7 @@ import ./obj
 import ./plain_rounding
 import ./report
 import ./sample
+import ./tilt
 
 // Compresses a triangle mesh so that its reflections stay smooth.
 type Command =
@@ -74,7 +75,8 @@ fn encode(input: Path, out: Path, tolerance: Tolerance, picture: Path?) {
   }
 
   // This goes to standard error, in case the panel file went to standard output.
-  io.print_error(report.describe(original, text.size, encoded, rounded))
+  thin_below = tilt.min_height(tolerance, none)
+  io.print_error(report.describe(original, text.size, encoded, rounded, thin_below))
 }
 
 fn decode(input: Path, out: Path) {

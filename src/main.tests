@@ -140,6 +140,61 @@ test "vertices that are merely close stay separate" with scenarios {
   })
 }
 
+// A panel that turns through a fillet of three narrow strips.
+const fillet_vertices = "v 0 0 0\nv 27 0 1.3\nv 60 0 0.4\n"
+  + "v 0 30 1\nv 27 30 2.3\nv 60 30 1.4\n"
+  + "v 0 30.4 0.9\nv 27 30.4 2.2\nv 60 30.4 1.3\n"
+  + "v 0 30.7 0.6\nv 27 30.7 1.9\nv 60 30.7 1\n"
+  + "v 0 30.8 0.2\nv 27 30.8 1.5\nv 60 30.8 0.6\n"
+  + "v 0 31 -8\nv 27 31 -6.7\nv 60 31 -7.6\n"
+
+const fillet_faces = "f 1 2 5\nf 1 5 4\nf 2 3 6\nf 2 6 5\n"
+  + "f 4 5 8\nf 4 8 7\nf 5 6 9\nf 5 9 8\n"
+  + "f 7 8 11\nf 7 11 10\nf 8 9 12\nf 8 12 11\n"
+  + "f 10 11 14\nf 10 14 13\nf 11 12 15\nf 11 15 14\n"
+  + "f 13 14 17\nf 13 17 16\nf 14 15 18\nf 14 18 17\n"
+
+// Triangle 1 is 0.004 high, and triangle 3 has no area.
+const thin_mesh =
+  "v 0 0 0\nv 10 0 0\nv 10 10 0\nv 5 -0.004 0\nv 20 0 0\n" + "f 1 4 2\nf 1 2 3\nf 1 2 5\nf 2 5 3\n"
+
+// Encodes a mesh to out.sbp, and returns the lines that follow the report's first four.
+fn tilt_lines(input: Str, options: Str) -> List<Text> {
+  write_file("in.obj", input)
+  encoded = run_command("encode in.obj {options} -o out.sbp")
+  expect encoded.exit_code == 0 and encoded.stdout == ""
+  encoded.stderr.lines()[4..].map(line => "{line}")
+}
+
+test "the report names the worst tilts, and with no limit the fillet decodes as it always did"
+    with scenarios {
+  decoded = "v 0 0 0\nv 27.00727 0.00964 1.31267\n"
+    + "v 60.01891 0.01436 0.4152\nv -0.05468 29.9696 0.94996\n"
+    + "v 26.97844 29.99117 2.29223\nv 60.00793 30.00513 1.40743\n"
+    + "v -0.09161 30.36012 0.82179\nv 26.94394 30.37025 2.17143\n"
+    + "v 59.98186 30.37421 1.293\nv -0.1196 30.62591 0.48418\n"
+    + "v 26.91339 30.64519 1.82261\nv 59.95192 30.6454 0.95039\n"
+    + "v -0.13879 30.66029 0.06987\nv 26.8881 30.68085 1.36341\n"
+    + "v 59.92324 30.70707 0.49165\nv -0.1459 30.82984 -8.14343\n"
+    + "v 26.87174 30.83887 -6.84847\nv 59.89431 30.86349 -7.72932\n"
+  scenarios.run(main, autostart: false, () => {
+    expect tilt_lines(fillet_vertices + fillet_faces, "-t 0.5") == [
+      "worst tilt: plain rounding 90 degrees at triangle 11, "
+        + "smooth coder 9.604 degrees at triangle 16",
+    ]
+    expect run_command("decode out.sbp -o back.obj") == CommandResult {}
+    expect read_file("back.obj") == decoded + fillet_faces
+  })
+}
+
+test "the report counts the triangles that are too thin, and has no worst tilt if all are"
+    with scenarios {
+  scenarios.run(main, autostart: false, () => {
+    expect tilt_lines(thin_mesh, "-t 0.1")[1..] == ["too thin: 1 triangle, starting at triangle 3"]
+    expect tilt_lines(thin_mesh, "-t 8000") == ["too thin: 4 triangles, starting at triangle 1"]
+  })
+}
+
 fn expect_refusal(arguments: Str, message: Str) {
   expect run_command(arguments) == CommandResult { exit_code: 1, stderr: "panel: {message}\n" }
 }

@@ -43,18 +43,17 @@ fn label_fans(surface: Mesh) -> List<Size> {
   fans.labels(3 * surface.triangles.size)
 }
 
+pub fn degrees_between(a: Direction, b: Direction) -> F64 {
+  a.cross(b).length().atan2(a.dot(b)).to_degrees()
+}
+
 // Returns the mean angle, in degrees and weighted by area, by which the triangles have turned. One
 // that has collapsed counts as a right angle. It's none if the original has no area.
 pub fn mean_tilt(original: Mesh, changed: Mesh) -> F64? {
   var total = 0.0, area = 0.0
   for triangle in original.triangles {
     (was, now) = (area_normal(original, triangle), area_normal(changed, triangle))
-    tilt = if now.length() > 0.0 {
-      was.cross(now).length().atan2(was.dot(now)).to_degrees()
-    } else {
-      90.0
-    }
-
+    tilt = if now.length() > 0.0 { degrees_between(was, now) } else { 90.0 }
     total += tilt * was.length()
     area += was.length()
   }

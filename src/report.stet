@@ -2,8 +2,16 @@
 import ./codec { Encoded }
 import ./mesh { Mesh }
 import ./normals { mean_tilt }
+import ./tilt { Worst }
 
-pub fn describe(original: Mesh, input_size: Size, encoded: Encoded, rounded: Mesh) -> Text {
+// A triangle is too thin if its least height is under `thin_below`.
+pub fn describe(
+  original: Mesh,
+  input_size: Size,
+  encoded: Encoded,
+  rounded: Mesh,
+  thin_below: F64,
+) -> Text {
   vertices = original.positions.size.with_noun("vertex", "vertices")
   triangles = original.triangles.size.with_noun("triangle")
   creases = original.creases.size.with_noun("crease edge")
@@ -14,12 +22,31 @@ pub fn describe(original: Mesh, input_size: Size, encoded: Encoded, rounded: Mes
     + "{sizes} ({bits.to_fixed(2)} bits per vertex), {encoded.anchor_count.with_noun("anchor")}\n"
     + "plain rounding: {describe_change(original, rounded)}\n"
     + "smooth coder:   {describe_change(original, encoded.decoded)}"
+    + worst_tilt_line(original, rounded, encoded.decoded, thin_below)
+    + too_thin_line(original, thin_below)
+}
+
+fn worst_tilt_line(original: Mesh, rounded: Mesh, decoded: Mesh, thin_below: F64) -> Text {
+  plain = tilt.find_worst(original, rounded, thin_below) else return ""
+  smooth = tilt.find_worst(original, decoded, thin_below) else return ""
+  "\nworst tilt: plain rounding {describe_worst(plain)}, smooth coder {describe_worst(smooth)}"
+}
+
+fn describe_worst(worst: Worst) -> Text {
+  "{four_figures(worst.degrees)} degrees at triangle {worst.at + 1}"
+}
+
+fn too_thin_line(original: Mesh, thin_below: F64) -> Text {
+  are_thin = original.triangles.map(triangle => tilt.is_too_thin(original, triangle, thin_below))
+  first = are_thin.find(true) else return ""
+  count = are_thin.count(is_thin => is_thin)
+  "\ntoo thin: {count.with_noun("triangle")}, starting at triangle {first + 1}"
 }
 
 fn describe_change(original: Mesh, changed: Mesh) -> Text {
   var text = "greatest error {four_figures(greatest_error(original, changed))}"
-  if mean_tilt(original, changed) is some(tilt) {
-    text += ", mean tilt {four_figures(tilt)} degrees"
+  if mean_tilt(original, changed) is some(mean) {
+    text += ", mean tilt {four_figures(mean)} degrees"
   }
 
   text

@@ -1,0 +1,69 @@
+import vectors { vec3 }
+import ./plain_rounding
+import ./sample
+
+// A triangle on the x axis, with a base of 10 and its peak at this y and z.
+fn peaked(y: F64, z: F64) -> Corners {
+  [vec3(0.0, 0.0, 0.0), vec3(10.0, 0.0, 0.0), vec3(4.0, y, z)]
+}
+
+fn loose_mesh(all_corners: [Corners]) -> Mesh {
+  Mesh {
+    positions: all_corners.flat_map(corners => corners.list()),
+    triangles: List.filled_by(all_corners.size, at => [
+      u32(3 * at),
+      u32(3 * at + 1),
+      u32(3 * at + 2),
+    ]),
+  }
+}
+
+test "a tilt runs from 0 to 180 degrees, and a collapse counts as 90" {
+  (now, degrees) = each(
+    (peaked(5.0, 0.0), 0.0),
+    (peaked(2.0, 2.0), 45.0),
+    (peaked(-2.0, 2.0), 135.0),
+    (peaked(-0.001, 0.0), 180.0),
+    (peaked(0.0, 0.0), 90.0),
+    ([vec3(1.0, 2.0, 3.0); 3], 90.0),
+  )
+  expect between(peaked(2.0, 0.0), now) == degrees
+}
+
+test "a triangle that plain rounding puts on a slanting line has collapsed" {
+  spacing = 2.0 / F64(3).sqrt()
+  start = vec3(F64(each(0..12)), F64(each(0, 7, 900)), 0.0)
+  steps = [vec3(0.0, 0.0, 0.0), vec3(1.0, 2.3, 0.0), vec3(3.0, 6.0, 0.0)]
+  original = Mesh { positions: steps.map(step => (start + step) * spacing), triangles: [[0, 1, 2]] }
+  expect of_triangle(original, plain_rounding.apply(original, 1.0), [0, 1, 2]) == 90.0
+}
+
+test "the least height is over the longest side, whichever that is" {
+  [a, b, c] = peaked(3.0, 0.0)
+  expect least_height(each([a, b, c], [b, c, a], [c, a, b])) == 3.0
+  expect least_height(each([a, a, a], [a, b, b], peaked(0.0, 0.0))) == 0.0
+}
+
+test "a triangle is too thin only if it's under the line" {
+  cases: List<(F64, MaxTilt?)> = [(0.000_1, none), (0.000_2, 30.0)]
+  for (height, max_tilt) in cases {
+    pair = loose_mesh([peaked(height, 0.0), peaked(0.999_99 * height, 0.0)])
+    expect pair.triangles.map(own => is_too_thin(pair, own, min_height(0.1, max_tilt)))
+      == [false, true]
+  }
+}
+
+test "the worst tilt leaves out thin triangles, and a tie goes to the earliest" {
+  original = loose_mesh([0.5, 2.0, 2.0, 2.0].map(y => peaked(y, 0.0)))
+  changed = loose_mesh([peaked(-0.5, 0.0), peaked(2.0, 1.999), peaked(2.0, 2.0), peaked(2.0, -2.0)])
+  expect find_worst(original, changed, 0.1) == Worst { degrees: 180.0, at: 0 }
+  expect find_worst(original, changed, 1.0) == Worst { degrees: 45.0, at: 2 }
+  expect find_worst(original, original, 1.0) == Worst { degrees: 0.0, at: 1 }
+  expect find_worst(original, changed, 3.0) is none
+}
+
+test "all of a plane's triangles tie when it's turned" {
+  original = sample.sheet(7, 9, (x, y) => vec3(x, y, 0.3 * x))
+  turned = sample.sheet(7, 9, (x, y) => vec3(x, y, 0.3 * x + 0.1 * y))
+  expect find_worst(original, turned, 0.001)?.at == 0
+}
