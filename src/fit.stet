@@ -5,6 +5,7 @@ import ./grid { Point, Radius, exact_squared_distance, squared_distance }
 import ./pieces { Member, Piece }
 import ./shape { Anchor, Frame, Offsets, Shape, Step, coarsest_step, finest_step }
 import ./solver { Unstable }
+import ./tilt_goal { TiltGoal }
 
 // The step is at most this fraction of the tolerance, so that rounding leaves no visible ripples.
 const steps_per_radius = 8
@@ -13,6 +14,9 @@ const steps_per_radius = 8
 // anchored. That keeps its anchors in the tens, however many vertices it has. Allowing more makes
 // the file a little smaller, but each anchor takes two solves.
 const max_wander = 8
+
+// A vertex on a crease has at most two neighbors, so its offset is a whole number of half units.
+const exact_crease_step = -1
 
 // This is part of the format, since the decoder keeps a list as long as the piece for each anchor.
 // A piece that would need more gets a finer step.
@@ -30,6 +34,7 @@ pub fn fit_piece(
   original_border: [Point],
   border: [Point],
   radius: Radius,
+  tilt_goal: TiltGoal?,
 ) -> Fit {
   claim if succeeds {
     is_fit(piece, result.coded, border, result.points, targets, radius)
@@ -45,6 +50,11 @@ pub fn fit_piece(
 
   frame = Frame(piece)
   var step = Step(min((radius / steps_per_radius).bit_width() - 1, coarsest_step))
+
+  // A crease can't go by the triangles beside it, or a dent there would change it. They may be as
+  // narrow as any that the limit covers, so it loses nothing.
+  if tilt_goal is not none and piece.role is :crease { step = exact_crease_step }
+
   loop {
     offsets = frame.round_offsets(targets, original_border, step)
 
@@ -56,10 +66,23 @@ pub fn fit_piece(
       // With no finer step to try, it's up to the anchors, however far the surface has wandered.
       if error <= i128(wander) * wander or (step == finest_step and piece.role is :surface) {
         anchors = add_anchors(frame, edit recovered, targets, goal)
-        return Fit { coded: CodedPiece { offsets, anchors }, points: recovered.points }
-      }
 
-      halvings_needed(error, wander)
+        // Anchors only go by distance, so it takes a finer step to mend a tilt. If there's none,
+        // the decoded mesh may yet pass, since the goal asks a little more than the limit does.
+        ratio = if tilt_goal is some(asked) {
+          asked.worst_ratio(targets + original_border, recovered.points + border, radius)
+        } else {
+          0.0
+        }
+
+        if ratio <= 1.0 or step == finest_step {
+          return Fit { coded: CodedPiece { offsets, anchors }, points: recovered.points }
+        }
+
+        halvings_for_tilt(ratio)
+      } else {
+        halvings_needed(error, wander)
+      }
     } catch Unstable {} {
       1
     }
@@ -74,6 +97,11 @@ fn halvings_needed(squared_error: i128, limit: Int) -> Int {
   var halvings = 1
   while squared_error >> (2 * halvings + 2) > i128(limit) * limit { halvings += 1 }
   halvings
+}
+
+// So is tilt, and this guesses low too.
+fn halvings_for_tilt(ratio: F64) -> Int {
+  ratio.log2().floor().to_int_clamped(1, coarsest_step - finest_step)
 }
 
 fn greatest_squared_error(targets: [Point], points: [Point]) -> i128 {

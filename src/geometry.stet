@@ -12,32 +12,47 @@ import ./mesh { Edge, Triangle }
 import ./neighbors { Role, is_on_crease, lists, share_a_triangle }
 import ./pieces { Piece, border_of, has_no_repeats, is_cut, own_of, point_at, respects_creases }
 import ./shape { Anchor, Frame }
+import ./tilt_goal { TiltGoal }
 
 // How many anchors' responses the decoder works out side by side, and so holds in memory.
 const responses_at_once = 8
 
 // Returns a code for each piece, from which every point decodes to within `radius` of its original.
-pub fn encode(all_pieces: [Piece], originals: [Point], radius: Radius) -> List<CodedPiece> {
+// `goals` has one for each piece, or is empty if there's no limit on tilt.
+pub fn encode(
+  all_pieces: [Piece],
+  originals: [Point],
+  radius: Radius,
+  goals: [TiltGoal] = [],
+) -> List<CodedPiece> {
   proved require is_cut(all_pieces, originals.size)
   claim if succeeds { result.size == all_pieces.size }
   claim if succeeds and decode(all_pieces, result, originals.size) returns points {
-    is_encoding(all_pieces, result, points, originals, radius)
+    is_encoding(all_pieces, result, points, originals, radius, goals)
   }
 
   var coded = List<CodedPiece>(), placed = unplaced(originals.size)
   while coded.size < all_pieces.size {
     start = coded.size
     stage = stage_at(all_pieces, start)
-    fits = parallel.map(stage, piece => {
+    fits = parallel.filled_by(stage.size, at => {
+      piece = stage[at]
       (targets, original_border) = (piece.own_points(originals), piece.border_points(originals))
-      fit_piece(piece, targets, original_border, piece.border_points(placed), radius)
+      fit_piece(
+        piece,
+        targets,
+        original_border,
+        piece.border_points(placed),
+        radius,
+        goals.get(start + at),
+      )
     })
 
     spec at_start = placed
     for at, found in take fits {
       invariant placed.size == originals.size and coded.size == start + at
       invariant every done, code in coded {
-        is_encoded(all_pieces[done], code, placed, originals, radius)
+        is_encoded(all_pieces[done], code, placed, originals, radius, goals.get(done))
       }
 
       invariant every piece in stage { border_of(piece, placed) == border_of(piece, at_start) }

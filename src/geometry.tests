@@ -2,6 +2,8 @@ import random
 import ./fixtures { Layout, creased_dome, creases_for, pieces_of, points_of, uneven_dome }
 import ./grid { squared_distance }
 import ./mesh { Mesh, Vertex }
+import ./tilt { MaxTilt }
+import ./tilt_goal
 
 // This is the radius at which the step is coarsest, so even small meshes need anchors.
 const radius = 16_384
@@ -15,9 +17,31 @@ test "the same is true around junctions, closed loops and the end of a crease" {
   expect_anchors_at_greatest_errors(Mesh { ..uneven_dome(48), creases })
 }
 
-fn expect_anchors_at_greatest_errors(dome: Mesh) {
+fn goals_for(whole: Mesh, max_tilt: MaxTilt) -> List<TiltGoal> {
+  tilt_goal.for_pieces(pieces_of(whole), whole.triangles, whole.positions.size, max_tilt)
+}
+
+test "and with a limit on tilt that takes a finer step" {
+  dome = Mesh { ..uneven_dome(48, seed: 5), creases: creases_for(:stub, 48) }
+  (all_pieces, originals, goals) = (pieces_of(dome), points_of(dome, 0.1), goals_for(dome, 1.2))
+  expect encode(all_pieces, originals, radius, goals)[1].offsets.step
+    < encode(all_pieces, originals, radius)[1].offsets.step
+  expect_anchors_at_greatest_errors(dome, goals)
+}
+
+test "with a limit on tilt, creases lose nothing" {
+  dome = Mesh { ..uneven_dome(16), creases: creases_for(each(Layout.all), 16) }
   (all_pieces, originals) = (pieces_of(dome), points_of(dome, 0.1))
-  coded = encode(all_pieces, originals, radius)
+  coded = encode(all_pieces, originals, radius, goals_for(dome, 45.0))
+  decoded = decode(all_pieces, coded, originals.size)
+  for crease in dome.creases {
+    for end in [crease.low, crease.high] { expect decoded[end] == originals[end] }
+  }
+}
+
+fn expect_anchors_at_greatest_errors(dome: Mesh, goals: [TiltGoal] = []) {
+  (all_pieces, originals) = (pieces_of(dome), points_of(dome, 0.1))
+  coded = encode(all_pieces, originals, radius, goals)
   expect coded.sum(piece => piece.anchors.size) >= 3
 
   var so_far = coded.map(piece => CodedPiece { offsets: piece.offsets, anchors: [] })

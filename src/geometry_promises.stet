@@ -1,4 +1,5 @@
 // The rules on creases and anchors, for a whole mesh as it's decoded. None of this runs.
+// They hold for any goals on tilt, or none. A mesh's goals don't depend on where its vertices are.
 part of geometry
 
 // Whatever is done to a mesh on one side of its creases, the creases and the other side decode to
@@ -10,20 +11,21 @@ pub proof fn dent_stays_on_its_side(
   dented: [Point],
   is_spared: [Bool],
   radius: Radius,
+  goals: [TiltGoal],
 ) {
   require smooth.size == is_spared.size, dented.size == is_spared.size
   require ends_at_creases(is_spared, triangles, creases), agree_where(is_spared, smooth, dented)
   claim if pieces.split(is_spared.size, triangles, creases) returns all_pieces
-      and encode(all_pieces, smooth, radius) returns smooth_code
-      and encode(all_pieces, dented, radius) returns dented_code
+      and encode(all_pieces, smooth, radius, goals) returns smooth_code
+      and encode(all_pieces, dented, radius, goals) returns dented_code
       and decode(all_pieces, smooth_code, is_spared.size) returns before
       and decode(all_pieces, dented_code, is_spared.size) returns after {
     agree_where(is_spared, before, after)
   }
 
   if pieces.split(is_spared.size, triangles, creases) returns all_pieces
-      and encode(all_pieces, smooth, radius) returns smooth_code
-      and encode(all_pieces, dented, radius) returns dented_code
+      and encode(all_pieces, smooth, radius, goals) returns smooth_code
+      and encode(all_pieces, dented, radius, goals) returns dented_code
       and decode(all_pieces, smooth_code, is_spared.size) returns before
       and decode(all_pieces, dented_code, is_spared.size) returns after {
     prove every piece in all_pieces { is_all_or_none(piece, is_spared) } by {
@@ -40,6 +42,7 @@ pub proof fn dent_stays_on_its_side(
       before,
       after,
       radius,
+      goals,
       3,
     )
   }
@@ -70,10 +73,11 @@ pub proof fn next_anchor_goes_to_greatest_error(
   all_pieces: [Piece],
   originals: [Point],
   radius: Radius,
+  goals: [TiltGoal],
   so_far: [CodedPiece],
 ) {
   require is_cut(all_pieces, originals.size), so_far.size == all_pieces.size
-  claim if encode(all_pieces, originals, radius) returns coded
+  claim if encode(all_pieces, originals, radius, goals) returns coded
       and is_partway(so_far, coded)
       and decode(all_pieces, coded, originals.size) returns _
       and decode(all_pieces, so_far, originals.size) returns points {
@@ -83,7 +87,7 @@ pub proof fn next_anchor_goes_to_greatest_error(
     }
   }
 
-  if encode(all_pieces, originals, radius) returns coded
+  if encode(all_pieces, originals, radius, goals) returns coded
       and is_partway(so_far, coded)
       and decode(all_pieces, coded, originals.size) returns finished
       and decode(all_pieces, so_far, originals.size) returns points {
@@ -135,19 +139,24 @@ spec fn error_at(vertex: Int, originals: [Point], points: [Point]) -> Int {
 
 // Every vertex decodes to within the radius, one on a crease to within half of it, and an anchored
 // one to exactly where it was.
-pub proof fn vertices_are_held(all_pieces: [Piece], originals: [Point], radius: Radius) {
+pub proof fn vertices_are_held(
+  all_pieces: [Piece],
+  originals: [Point],
+  radius: Radius,
+  goals: [TiltGoal],
+) {
   require is_cut(all_pieces, originals.size)
-  claim if encode(all_pieces, originals, radius) returns coded
+  claim if encode(all_pieces, originals, radius, goals) returns coded
       and decode(all_pieces, coded, originals.size) returns points {
     every at, piece in all_pieces { is_held(piece, coded[at], originals, points, radius) }
   }
 
-  if encode(all_pieces, originals, radius) returns coded
+  if encode(all_pieces, originals, radius, goals) returns coded
       and decode(all_pieces, coded, originals.size) returns points {
     prove every at, piece in all_pieces {
       is_held(piece, coded[at], originals, points, radius)
     } by {
-      prove is_encoded(piece, coded[at], points, originals, radius)
+      prove is_encoded(piece, coded[at], points, originals, radius, goals.get(at))
       anchors_are_met(piece, coded[at], border_of(piece, points), own_of(piece, points))
     }
   }
@@ -231,6 +240,7 @@ proof fn spared_agree(
   before: [Point],
   after: [Point],
   radius: Radius,
+  goals: [TiltGoal],
   roles: Int,
 ) {
   require is_cut(all_pieces, is_spared.size), roles >= 0
@@ -238,8 +248,8 @@ proof fn spared_agree(
   require before.size == is_spared.size, after.size == is_spared.size
   require every piece in all_pieces { is_all_or_none(piece, is_spared) }
   require agree_where(is_spared, smooth, dented)
-  require is_encoding(all_pieces, smooth_code, before, smooth, radius)
-  require is_encoding(all_pieces, dented_code, after, dented, radius)
+  require is_encoding(all_pieces, smooth_code, before, smooth, radius, goals)
+  require is_encoding(all_pieces, dented_code, after, dented, radius, goals)
   decreases roles
   claim every piece in all_pieces {
     if Int(piece.role) < roles {
@@ -260,6 +270,7 @@ proof fn spared_agree(
       before,
       after,
       radius,
+      goals,
       roles - 1,
     )
     prove every at, piece in all_pieces {

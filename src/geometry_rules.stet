@@ -18,9 +18,11 @@ pub spec fn is_encoding(
   points: [Point],
   originals: [Point],
   radius: Radius,
+  goals: [TiltGoal],
 ) -> Bool {
-  coded.size == all_pieces.size
-    and every at, piece in all_pieces { is_encoded(piece, coded[at], points, originals, radius) }
+  coded.size == all_pieces.size and every at, piece in all_pieces {
+    is_encoded(piece, coded[at], points, originals, radius, goals.get(at))
+  }
 }
 
 spec fn is_encoded(
@@ -29,11 +31,12 @@ spec fn is_encoded(
   points: [Point],
   originals: [Point],
   radius: Radius,
+  goal: TiltGoal?,
 ) -> Bool {
   (own, border) = (own_of(piece, points), border_of(piece, points))
   targets = own_of(piece, originals)
   is_fit(piece, coded, border, own, targets, radius)
-    and fitted(piece, targets, border_of(piece, originals), border, radius) is some(found)
+    and fitted(piece, targets, border_of(piece, originals), border, radius, goal) is some(found)
     and found.coded == coded
 }
 
@@ -43,8 +46,9 @@ fn fitted(
   original_border: [Point],
   border: [Point],
   radius: Radius,
+  goal: TiltGoal?,
 ) -> Fit? {
-  fit_piece(piece, targets, original_border, border, radius) catch _ { return none }
+  fit_piece(piece, targets, original_border, border, radius, goal) catch _ { return none }
 }
 
 // Placing a piece disturbs no earlier one, nor the border of any up to the end of its own stage.
