@@ -17,6 +17,8 @@ import ./mesh { Edge, Mesh, Position, Triangle, Vertex }
 import ./piece_stream
 import ./pieces { Piece, is_cut }
 import ./range_coder { Damaged, Decoder, Encoder, NumberModel, max_bits_per_byte }
+import ./tilt { MaxTilt }
+import ./tilt_goal { TiltGoal }
 import ./triangle_stream
 import ./welding { Welding }
 
@@ -28,13 +30,14 @@ fn signature(has_copies: Bool) -> Str {
   if has_copies { "SBP2" } else { "SBP1" }
 }
 
-pub type EncodeError = out_of_reach(Size) | unstable
+pub type EncodeError = out_of_reach(Size) | unstable | too_tilted(Size)
 
 pub EncodeError is Shown {
   fn text(self) -> Text {
     match self {
       :out_of_reach(at) => "vertex {at + 1} has a coordinate over a billion times the tolerance"
       :unstable => "the solver can't bring this mesh within the tolerance"
+      :too_tilted(at) => "triangle {at + 1} can't be kept within the limit on tilt"
     }
   }
 }
@@ -70,10 +73,14 @@ fn split_welded(welding: Welding, triangles: [Triangle], creases: [Edge]) -> Lis
 
 pub data Encoded { bytes: List<u8>, decoded: Mesh, anchor_count: Size }
 
-pub fn encode(original: Mesh, tolerance: Tolerance) -> Encoded fails EncodeError {
+pub fn encode(original: Mesh, tolerance: Tolerance, max_tilt: MaxTilt? = none) -> Encoded
+    fails EncodeError {
   // These hold because the bytes are decoded and checked before they're returned.
   claim if succeeds { identical(decode(result.bytes), result.decoded) }
   claim if succeeds { is_faithful(original, result.decoded, tolerance) }
+  claim if succeeds {
+    tilt.is_within(original, result.decoded, tolerance, max_tilt)
+  }
 
   // Vertices that go in at the same place come back at exactly the same place.
   claim if succeeds {
@@ -95,6 +102,7 @@ pub fn encode(original: Mesh, tolerance: Tolerance) -> Encoded fails EncodeError
         saved.all_pieces,
         snap_places(own_grid, original.positions, saved.welding),
         own_grid.radius(),
+        tilt_goals(saved.all_pieces, saved.welding, original.triangles, max_tilt),
       )
   }
 
@@ -109,7 +117,8 @@ pub fn encode(original: Mesh, tolerance: Tolerance) -> Encoded fails EncodeError
   welding = Welding(original.positions)
   points = snap_places(grid, original.positions, welding)
   all_pieces = split_welded(welding, original.triangles, original.creases)
-  coded = geometry.encode(all_pieces, points, grid.radius()) catch _ { fail :unstable }
+  goals = tilt_goals(all_pieces, welding, original.triangles, max_tilt)
+  coded = geometry.encode(all_pieces, points, grid.radius(), goals) catch _ { fail :unstable }
 
   body = write_body(original, welding, all_pieces, coded)
   bytes = wrap_body(welding.has_copies(), tolerance, body)
@@ -120,6 +129,9 @@ pub fn encode(original: Mesh, tolerance: Tolerance) -> Encoded fails EncodeError
 
   decoded = saved.to_mesh() catch _ { panic("the encoder's own output doesn't decode") }
   if not is_faithful(original, decoded, tolerance) { panic("the decoded mesh isn't faithful") }
+  if tilt.find_too_tilted(original, decoded, tolerance, max_tilt) is some(at) {
+    fail :too_tilted(at)
+  }
 
   // The file was cut into the pieces that were coded.
   prove saved.all_pieces == all_pieces
@@ -153,6 +165,21 @@ fn snap_places(grid: Grid, positions: [Position], welding: Welding) -> List<Poin
     fails EncodeError {
   welding.first_copies.map(
     vertex => grid.snap(positions[vertex]) else fail EncodeError.out_of_reach(vertex)
+  )
+}
+
+fn tilt_goals(
+  all_pieces: [Piece],
+  welding: Welding,
+  triangles: [Triangle],
+  max_tilt: MaxTilt?,
+) -> List<TiltGoal> {
+  limit = max_tilt else return []
+  tilt_goal.for_pieces(
+    all_pieces,
+    welding.weld_triangles(triangles),
+    welding.first_copies.size,
+    limit,
   )
 }
 

@@ -2,12 +2,18 @@ import vectors { vec3 }
 import ./fixtures {
   Layout, creased_dome, creases_for, crowded_tangle, loosened, slowly_welded, uneven_dome,
 }
+import ./mesh { sides }
+import ./normals { area_normal }
 import ./obj
 import ./sample
 
+// No limit on tilt, and one that makes a dome's steps finer.
+const limits: List<MaxTilt?> = [none, 0.01]
+
 // This measures the decoded mesh for itself, and doesn't rely on the encoder's check.
-fn expect_round_trip(original: Mesh, tolerance: Tolerance) {
-  decoded = decode(encode(original, tolerance).bytes)
+fn expect_round_trip(original: Mesh, tolerance: Tolerance, max_tilt: MaxTilt? = none) {
+  decoded = decode(encode(original, tolerance, max_tilt).bytes)
+  if max_tilt is some(limit) { expect_tilts_within(original, decoded, tolerance, limit) }
   expect decoded.triangles == original.triangles
   expect decoded.creases == original.creases
   expect decoded.positions.size == original.positions.size
@@ -17,10 +23,25 @@ fn expect_round_trip(original: Mesh, tolerance: Tolerance) {
   }
 }
 
-test "any tangle of triangles and creases comes back within any tolerance" (
+// A plain model of the limit. Two directions of unit length are a chord apart.
+fn expect_tilts_within(original: Mesh, decoded: Mesh, tolerance: F64, limit: F64) {
+  for triangle in original.triangles {
+    (was, now) = (area_normal(original, triangle), area_normal(decoded, triangle))
+    is_thin = was.length() == 0.0 or sides(triangle).any(side => {
+      base = (original.positions[side.high] - original.positions[side.low]).length()
+      was.length() / base * limit.to_radians().sin() < tolerance / 1000.0
+    })
+
+    chord = (was / was.length() - now / now.length()).length()
+    expect is_thin or chord <= 2.0 * (limit / 2.0).to_radians().sin()
+  }
+}
+
+test "any tangle of triangles and creases comes back within any tolerance, and any limit on tilt" (
   places: List<(i32, i16, i8)>,
   faces: List<(u8, u8, u8, Bool)>,
   tolerance: Tolerance,
+  max_tilt: MaxTilt,
 ) {
   var tangle = Mesh { positions: [vec3(0.0, 0.0, 0.0)], triangles: [] }
   for (x, y, z) in places {
@@ -34,6 +55,31 @@ test "any tangle of triangles and creases comes back within any tolerance" (
   }
 
   expect_round_trip(tangle, tolerance)
+  expect_round_trip(tangle, tolerance, max_tilt)
+}
+
+test "strips that are barely thick enough are held, beside creases, at their tips and in hems" {
+  (layout, limit) = (each(Layout.all), each(0.01, 1.0, 45.0))
+  (tolerance, reach) = each((0.01, 0.0), (0.099_9, 0.0), (1e-30, 9e8), (1e30, 9e8))
+
+  // Rows 3 to 6 are that close together, on a sheet that slants across the grid.
+  narrow = 1.000_7e-3 / limit.to_radians().sin()
+  strips = sample.sheet(8, 8, (across, up) => {
+    row = 8.0 * up
+    (x, y) = (4000.0 * across, 300.0 * (min(row, 3.0) + max(row - 6.0, 0.0)))
+    along = vec3(0.6, 0.8, 0.0) * x + vec3(0.48, -0.36, 0.8) * 90.0 * (x / 900.0).sin()
+    (along + vec3(-0.64, 0.48, 0.6) * (y + narrow * row) + vec3(reach, -reach, 0.0)) * tolerance
+  })
+
+  thin_below = tilt.min_height(tolerance, limit)
+  expect not strips.triangles.any(triangle => tilt.is_too_thin(strips, triangle, thin_below))
+  expect_round_trip(Mesh { ..strips, creases: creases_for(layout, 8) }, tolerance, limit)
+}
+
+test "a triangle that's too thin, or a limit that's met anyway, costs nothing" {
+  var dome = uneven_dome(8)
+  dome.positions[1] = dome.positions[0] + vec3(0.000_1, 0.0, 0.0)
+  expect encode(dome, 0.1, 10.0).bytes == encode(dome, 0.1).bytes
 }
 
 test "panels come back within tight and loose tolerances" {
@@ -48,11 +94,11 @@ test "an empty mesh, and one that spans the whole grid, come back" {
   expect encode(Mesh { positions: [far / 2, far], triangles: [] }, 0.9) fails :out_of_reach(1)
 }
 
-fn expect_to_decode_as_welded(original: Mesh, tolerance: Tolerance) {
-  expect_round_trip(original, tolerance)
+fn expect_to_decode_as_welded(original: Mesh, tolerance: Tolerance, max_tilt: MaxTilt?) {
+  expect_round_trip(original, tolerance, max_tilt)
 
   welded = slowly_welded(original)
-  (own, model) = (encode(original, tolerance), encode(welded, tolerance))
+  (own, model) = (encode(original, tolerance, max_tilt), encode(welded, tolerance, max_tilt))
   expect own.anchor_count == model.anchor_count
 
   (decoded, expected) = (decode(own.bytes), decode(model.bytes))
@@ -65,13 +111,15 @@ fn expect_to_decode_as_welded(original: Mesh, tolerance: Tolerance) {
 test "in any tangle, each vertex decodes to just where it does in the welded mesh" (
   places: List<(u8, u8)>,
   faces: List<(u8, u8, u8, Bool)>,
+  max_tilt: MaxTilt,
 ) {
-  expect_to_decode_as_welded(crowded_tangle(places, faces), 0.3)
+  expect_to_decode_as_welded(crowded_tangle(places, faces), 0.3, none)
+  expect_to_decode_as_welded(crowded_tangle(places, faces), 0.3, max_tilt)
 }
 
 test "so do loose triangles, with any layout of creases marked on one side" {
   dome = Mesh { ..uneven_dome(16), creases: creases_for(each(Layout.all), 16) }
-  expect_to_decode_as_welded(loosened(dome), 0.0164)
+  expect_to_decode_as_welded(loosened(dome), 0.0164, each(limits))
 }
 
 test "a vertex that's out of reach is named by its own number, after any copies" {
@@ -113,9 +161,12 @@ fn expect_dent_to_stay(layout: Layout, is_dented: fn(Int, Int) -> Bool) {
     if is_dented(at % 17, at / 17) { position.z -= 0.7001 * F64(1 + at % 7) }
   }
 
-  (before, after) = (decode(encode(dome, 0.0164).bytes), decode(encode(dented, 0.0164).bytes))
-  for at, position in before.positions {
-    expect (after.positions[at] != position) == is_dented(at % 17, at / 17)
+  for max_tilt in limits {
+    before = decode(encode(dome, 0.0164, max_tilt).bytes)
+    after = decode(encode(dented, 0.0164, max_tilt).bytes)
+    for at, position in before.positions {
+      expect (after.positions[at] != position) == is_dented(at % 17, at / 17)
+    }
   }
 }
 
@@ -129,6 +180,21 @@ test "a dent doesn't get past a junction, or a second crease one edge away" {
   expect_dent_to_stay(:cross, (x, y) => (x - 8).sign() == right and (y - 8).sign() == up)
   expect_dent_to_stay(:tee, (x, y) => (x - 8).sign() == right and y < 8)
   expect_dent_to_stay(:hem, (_, y) => if up > 0 { y > 8 } else { y < 9 })
+}
+
+test "nor does one that squeezes the triangles beside a crease" {
+  layout = each(Layout.across, :hem)
+  dome = Mesh { ..uneven_dome(16), creases: creases_for(layout, 16) }
+  var dented = copy dome
+  for at in 9 * 17..10 * 17 {
+    dented.positions[at] = dome.positions[at - 17].mix(dome.positions[at], 0.002)
+  }
+
+  (before, after) = (encode(dome, 0.1, 1.0), encode(dented, 0.1, 1.0))
+  expect after.decoded.positions[..9 * 17] == before.decoded.positions[..9 * 17]
+
+  // A hem's vertices are all on creases, which were exact already.
+  if layout is :across { expect after.bytes.size > before.bytes.size }
 }
 
 test "bending one crease changes none of the others that it meets" {

@@ -6,6 +6,7 @@ import ./fixtures { Layout, creases_for, uneven_dome }
 import ./mesh { Edge, Mesh, Vertex, sides }
 import ./plain_rounding
 import ./sample
+import ./tilt { MaxTilt }
 
 // At this tolerance the step is as coarse as it gets, which is an eighth of it.
 const tolerance = 0.0164
@@ -23,10 +24,11 @@ fn even_dome(cells: Size) -> Mesh {
   })
 }
 
-test "the worst bump, kink and tilt are small, at rims, anchors and creases too" {
+test "the worst bump, kink and tilt are small, at rims, anchors and creases too, with any limit" {
   layout = each(Layout.all)
   original = panel(layout, is_even: each(true, false))
-  decoded = codec.decode(codec.encode(original, tolerance).bytes)
+  limits: List<MaxTilt?> = [none, 5.0, 0.03]
+  decoded = codec.decode(codec.encode(original, tolerance, each(limits)).bytes)
 
   // Half a step on each axis makes 0.108 tolerances, and the anchors' bends add a little.
   expect worst_bump(original, decoded) < tolerance / 8.0

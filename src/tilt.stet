@@ -52,6 +52,37 @@ pub fn of_triangle(original: Mesh, changed: Mesh, triangle: Triangle) -> F64 {
   between(corners_in(original, triangle), corners_in(changed, triangle))
 }
 
+// No triangle tilts more than the limit, if there is one, except those that are too thin.
+pub spec fn is_within(
+  original: Mesh,
+  changed: Mesh,
+  tolerance: Tolerance,
+  max_tilt: MaxTilt?,
+) -> Bool {
+  limit = max_tilt else return true
+  every triangle in original.triangles {
+    is_too_thin(original, triangle, min_height(tolerance, max_tilt))
+      or of_triangle(original, changed, triangle) <= limit
+  }
+}
+
+// Returns the index of the first triangle that breaks the limit, if there is one.
+pub fn find_too_tilted(
+  original: Mesh,
+  changed: Mesh,
+  tolerance: Tolerance,
+  max_tilt: MaxTilt?,
+) -> Size? {
+  claim (result is none) == is_within(original, changed, tolerance, max_tilt)
+
+  limit = try max_tilt
+  thin_below = min_height(tolerance, max_tilt)
+  original.triangles.find_where(triangle => {
+    not (is_too_thin(original, triangle, thin_below)
+      or of_triangle(original, changed, triangle) <= limit)
+  })
+}
+
 // `at` is a place in the mesh's list of triangles.
 pub data Worst { degrees: F64, at: Size }
 

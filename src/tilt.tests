@@ -67,3 +67,12 @@ test "all of a plane's triangles tie when it's turned" {
   turned = sample.sheet(7, 9, (x, y) => vec3(x, y, 0.3 * x + 0.1 * y))
   expect find_worst(original, turned, 0.001)?.at == 0
 }
+
+test "the first triangle that's over the limit is found, unless it's too thin" {
+  original = loose_mesh([0.001, 2.0, 2.0, 2.0].map(y => peaked(y, 0.0)))
+  changed = loose_mesh([peaked(0.0, 0.0), peaked(2.0, 1.0), peaked(2.0, 2.0), peaked(2.0, 2.0)])
+  expect find_too_tilted(original, changed, 1.0, none) is none
+  expect find_too_tilted(original, changed, 1.0, 45.0) is none
+  expect find_too_tilted(original, changed, 1.0, 44.9) == 2
+  expect find_too_tilted(original, changed, 0.1, 45.0) == 0
+}
