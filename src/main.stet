@@ -10,7 +10,7 @@ import ./obj
 import ./plain_rounding
 import ./report
 import ./sample
-import ./tilt
+import ./tilt { MaxTilt }
 
 // Compresses a triangle mesh so that its reflections stay smooth.
 type Command =
@@ -21,6 +21,7 @@ type Command =
 data Encode {
   out: cli.File,         // the panel file to write
   tolerance: Tolerance,  // how far a vertex may move, in the mesh's own units
+  max_tilt: MaxTilt?,    // how far a triangle may turn, from 0.01 to 45, unless it's too thin
   picture: cli.File?,    // a PNG file to write, which compares reflections with plain rounding's
 }
 
@@ -39,22 +40,26 @@ type Rows = Int where 1 <= it < 1 << 15
 Command is cli.Cli
 
 Encode is cli.Cli {
-  out as "-o --out", tolerance as "-t --tolerance DISTANCE", picture as "-p --picture"
+  out as "-o --out",
+  tolerance as "-t --tolerance DISTANCE",
+  max_tilt as "--max-tilt DEGREES",
+  picture as "-p --picture"
 }
 
 Decode is cli.Cli { out as "-o --out" }
 Sample is cli.Cli { out as "-o --out" }
 
-fn encode(input: Path, out: Path, tolerance: Tolerance, picture: Path?) {
+fn encode(input: Path, out: Path, tolerance: Tolerance, max_tilt: MaxTilt?, picture: Path?) {
   // The first file saved is the panel file. It decodes to the input's triangles and creases, with
-  // each vertex within the tolerance.
+  // each vertex within the tolerance, and each triangle within any limit on tilt.
   claim if succeeds { io.save called }
   claim before io.save(path, saved, _) {
     io.save called
       or (path == out and any io.read(from, _) returned text {
         from == input
-          and saved == codec.encode(obj.parse(text), tolerance).bytes
+          and saved == codec.encode(obj.parse(text), tolerance, max_tilt).bytes
           and codec.is_faithful(obj.parse(text), codec.decode(saved), tolerance)
+          and tilt.is_within(obj.parse(text), codec.decode(saved), tolerance, max_tilt)
       })
   }
 
@@ -65,7 +70,7 @@ fn encode(input: Path, out: Path, tolerance: Tolerance, picture: Path?) {
   original = obj.parse(text)
   if original.triangles.is_empty() { fail error.other("the input has no OBJ triangles") }
 
-  encoded = codec.encode(original, tolerance)
+  encoded = codec.encode(original, tolerance, max_tilt)
   io.save(out, encoded.bytes)
 
   rounded = plain_rounding.apply(original, tolerance)
@@ -75,7 +80,7 @@ fn encode(input: Path, out: Path, tolerance: Tolerance, picture: Path?) {
   }
 
   // This goes to standard error, in case the panel file went to standard output.
-  thin_below = tilt.min_height(tolerance, none)
+  thin_below = tilt.min_height(tolerance, max_tilt)
   io.print_error(report.describe(original, text.size, encoded, rounded, thin_below))
 }
 
@@ -98,8 +103,13 @@ fn keep_apart(kept: Path, out: Path) {
 
 fn run(command: Command) {
   match command {
-    :encode(input, options) =>
-      encode(input.path(), options.out.path(), options.tolerance, options.picture?.path())
+    :encode(input, options) => encode(
+      input.path(),
+      options.out.path(),
+      options.tolerance,
+      options.max_tilt,
+      options.picture?.path(),
+    )
     :decode(input, options) => decode(input.path(), options.out.path())
     :sample(options) => io.save(options.out.path(), obj.write(sample.fender(options.rows)))
   }

@@ -195,6 +195,49 @@ test "the report counts the triangles that are too thin, and has no worst tilt i
   })
 }
 
+test "a hem that leans 8 degrees comes back within the limit, like every other triangle"
+    with scenarios {
+  scenarios.run(main, autostart: false, () => {
+    hem = fillet_vertices + fillet_faces + "l 4 5\nl 5 6\nl 7 8\nl 8 9\n"
+    lines = tilt_lines(hem, "-t 0.5 --max-tilt 0.5")
+    expect lines.size == 1
+    expect lines[0].starts_with(
+      "worst tilt: plain rounding 90 degrees at triangle 11, smooth coder 0"
+    )
+    expect run_command("decode out.sbp -o back.obj") == CommandResult {}
+
+    (original, back) = (read_mesh("in.obj"), read_mesh("back.obj"))
+    for triangle in original.triangles { expect tilt.of_triangle(original, back, triangle) <= 0.5 }
+  })
+}
+
+test "the limit decides which triangles are too thin" with scenarios {
+  scenarios.run(main, autostart: false, () => {
+    expect tilt_lines(thin_mesh, "-t 0.1 --max-tilt 1") == [
+      "worst tilt: plain rounding 0 degrees at triangle 2, smooth coder 0 degrees at triangle 2",
+      "too thin: 2 triangles, starting at triangle 1",
+    ]
+    expect tilt_lines(thin_mesh, "-t 0.1 --max-tilt 1.5") == [
+      "worst tilt: plain rounding 90 degrees at triangle 1, smooth coder 0 degrees at triangle 1",
+      "too thin: 1 triangle, starting at triangle 3",
+    ]
+  })
+}
+
+test "a limit is from 0.01 to 45 degrees" with scenarios {
+  with_fender(() => {
+    for limit in ["0.005", "0", "-1", "45.001", "nan", "inf", "steep", ""] {
+      refused = run_command("encode fender.obj -t 1 -o out --max-tilt {limit}")
+      expect refused.exit_code == 2 and refused.stderr.contains("tilt")
+    }
+
+    expect read_file_bytes("out") is none
+    for limit in ["0.01", "45"] {
+      expect run_command("encode fender.obj -t 1 -o out --max-tilt {limit}").exit_code == 0
+    }
+  })
+}
+
 fn expect_refusal(arguments: Str, message: Str) {
   expect run_command(arguments) == CommandResult { exit_code: 1, stderr: "panel: {message}\n" }
 }
