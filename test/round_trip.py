@@ -79,6 +79,22 @@ def write_broom(name, blades, length):
         file.write(f"l {len(positions) - 1} {len(positions)}\n")
 
 
+def write_door(name, columns, hem):
+    """A crowned skin that turns through a 2 mm fillet into a flange. With `hem`, the fillet's first
+    strip is between two creases."""
+    profile = [(10 * row - 400, 0) for row in range(40)]
+    profile += [(2 * math.sin(k * math.pi / 16), 2 * math.cos(k * math.pi / 16) - 2) for k in range(9)]
+    profile += [(2, -7), (2, -12)]
+    xs = [10 * (column + 0.4 * random.random()) for column in range(columns)]
+    positions = [(x, y, z - (x - 500) ** 2 / 9000 - y * y / 7000) for y, z in profile for x in xs]
+    cells = [at for at in range(len(positions) - columns) if (at + 1) % columns]
+    triangles = [(at, at + 1, at + columns + 1) for at in cells]
+    triangles += [(at, at + columns + 1, at + columns) for at in cells]
+    write_obj(name, positions, triangles)
+    with open(name, "a") as file:
+        file.writelines(f"l {at + 1} {at + 2}\n" for at in cells if hem and at // columns in (40, 41))
+
+
 def write_patches(name, whole, patch_of):
     """Cuts a mesh into patches that each have their own vertices, and marks each crease on just one.
     `patch_of` is given a triangle's number. Also writes that mesh welded, as welded.obj."""
@@ -109,6 +125,47 @@ def check_round_trip(name, tolerance, max_bits_per_vertex, options=""):
     anchor_count = int(re.search(r"([0-9,]+) anchor", summary)[1].replace(",", ""))
     assert precise_count >= anchor_count > 0, (name, precise_count, anchor_count)
     assert 8 * os.path.getsize("coded.sbp") <= max_bits_per_vertex * len(original["v"]), name
+    return summary
+
+
+def cross(a, b):
+    return [a[k - 2] * b[k - 1] - a[k - 1] * b[k - 2] for k in range(3)]
+
+
+def length(vector):
+    return math.sqrt(sum(x * x for x in vector))
+
+
+def read_sides(name):
+    """Returns the three sides of each triangle, as exact vectors."""
+    lines = read_obj(name)
+    positions = [[Decimal(x) for x in words] for words in lines["v"]]
+    for face in lines["f"]:
+        corners = [positions[int(vertex) - 1] for vertex in face]
+        yield [[b - a for a, b in zip(corners[k - 1], corners[k])] for k in range(3)]
+
+
+def check_tilt(name, tolerance, limit, max_bits_per_vertex):
+    """No triangle tilts more than the limit unless it's too thin, and the report is true."""
+    summary = check_round_trip(name, tolerance, max_bits_per_vertex, f"--max-tilt {limit}")
+    tilts, thin = {}, []
+    for number, (was, now) in enumerate(zip(read_sides(name), read_sides("decoded.obj")), 1):
+        before, after = cross(*was[:2]), cross(*now[:2])
+        height = length(before) / max(map(length, was)) if any(before) else 0
+        if height * math.sin(math.radians(limit)) < float(tolerance) / 1000:
+            thin.append(number)
+        else:
+            along = sum(a * b for a, b in zip(before, after))
+            angle = math.degrees(math.atan2(length(cross(before, after)), along))
+            tilts[number] = angle if any(after) else 90
+
+    worst = max(tilts.values())
+    assert worst <= limit, (name, worst)
+    printed, number = re.search(r"smooth coder (\S+) degrees at triangle (\d+)", summary).groups()
+    assert 0.999 * worst <= float(printed) <= worst, (name, worst, summary)
+    assert math.isclose(tilts[int(number)], worst, rel_tol=1e-6), (name, summary)
+    counted = re.findall(r"too thin: (\S+) triangles?, starting at triangle (\d+)", summary)
+    assert counted == ([(f"{len(thin):,}", str(thin[0]))] if thin else []), (name, summary)
 
 
 def check_seams(name, tolerance, max_bytes_per_copy):
@@ -192,3 +249,15 @@ check_seams("patches.obj", "0.1", 1.5)
 random.shuffle(whole["f"])
 write_patches("shuffled.obj", whole, lambda at: at)
 check_seams("shuffled.obj", "0.2", 1)
+
+for limit, max_bytes in ((0.1, 10_000), (5, 6_500)):
+    check_tilt("whole.obj", "0.2", limit, 8)
+    assert os.path.getsize("coded.sbp") < max_bytes, limit
+
+check_tilt("loose.obj", "0.2", 0.1, 1)
+check_tilt("scan.obj", "0.02", 0.01, 100)
+check_tilt("fan.obj", "0.0001", 0.05, 20)
+for hem in (False, True):
+    write_door("door.obj", 100, hem)
+    for limit in (0.01, 0.1, 1, 45):
+        check_tilt("door.obj", "0.2", limit, 50)
