@@ -56,7 +56,8 @@ pub fn fit_piece(
   if tilt_goal is not none and piece.role is :crease { step = exact_crease_step }
 
   loop {
-    offsets = frame.round_offsets(targets, original_border, step)
+    offsets =
+      frame.round_offsets(targets, original_border, step, repays_hubs: tilt_goal is not none)
 
     // What's unstable with this step may not be with half of it.
     halvings = {

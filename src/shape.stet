@@ -21,6 +21,8 @@ pub const finest_step = -12
 pub const coarsest_step = 13
 pub type Step = Int where finest_step <= it <= coarsest_step
 
+const hub_degree = 1 << -finest_step
+
 pub type StepCount = Int where -(1 << 60) <= it <= 1 << 60
 pub type Offset = [StepCount; 3]
 
@@ -42,7 +44,14 @@ pub fn Frame.new(piece: Piece) -> Frame {
 }
 
 // `own` and `border` are the piece's original points. With no neighbors, a member's offset is zero.
-pub fn Frame.round_offsets(self, own: [Point], border: [Point], step: Step) -> Offsets {
+// With `repays_hubs`, what the finest step would lose is passed on instead.
+pub fn Frame.round_offsets(
+  self,
+  own: [Point],
+  border: [Point],
+  step: Step,
+  repays_hubs: Bool = false,
+) -> Offsets {
   claim result.first_anchor == if @piece.is_loose() { own.get(0) } else { none }
 
   var totals = List.filled(own.size, [i128(0); 3])
@@ -54,12 +63,29 @@ pub fn Frame.round_offsets(self, own: [Point], border: [Point], step: Step) -> O
     add_difference(edit totals[link.member], own[link.member], border[at])
   }
 
+  if repays_hubs and step == finest_step { @repay_hubs(edit totals) }
   rounded = List.filled_by(totals.size, member => {
     per_axis(axis => count_steps(totals[member][axis], max(@degrees[member], 1), step))
   })
 
   first_anchor = if @piece.is_loose() { own[0] } else { none }
   Offsets { step, rounded, first_anchor }
+}
+
+// What's lost at a member with thousands of neighbors would pull on all that lies between it and
+// whatever holds the piece. Adding it to its neighbors' totals, a unit to each, cancels that pull
+// on the spot.
+fn Frame.repay_hubs(self, edit totals: [[i128; 3]]) {
+  for hub, degree in @degrees {
+    if degree < hub_degree { continue }
+    takers = @piece.links[hub].filter(other => @degrees[other] < hub_degree)
+    for axis in 0..3 {
+      total = totals[hub][axis]
+      lost =
+        Int(total - shifted(i128(count_steps(total, degree, finest_step)) * degree, finest_step))
+      for other in takers.first_items(lost.abs()) { totals[other][axis] += lost.sign() }
+    }
+  }
 }
 
 fn add_difference(edit total: [i128; 3], own: Point, neighbor: Point) {

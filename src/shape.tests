@@ -1,4 +1,6 @@
 import ./fixtures { creased_dome, pieces_of, points_of, uneven_dome }
+import ./grid { squared_distance }
+import ./mesh { Edge, Triangle }
 import ./pieces
 
 test "offsets, worked by hand" {
@@ -19,6 +21,26 @@ test "the finest step loses nothing" {
     recovered = frame.recover(frame.round_offsets(own, border, finest_step), border)
     expect recovered.points == piece.vertices.map(vertex => originals[vertex])
   }
+}
+
+test "it loses something at a hub, which a ribbon magnifies unless it's repaid" {
+  (blades, last) = (u32(8000), u32(8200))
+  var triangles = List<Triangle>()
+  for at in 1..last {
+    triangles.push([if at < blades { 0 } else { at - 1 }, at, at + 1])
+  }
+
+  piece = pieces.split(last + 1, triangles, [Edge(last - 1, last)])[1]
+
+  // On each axis, the hub's offset is about halfway between two steps.
+  var originals: List<Point> = List.filled(last + 1, [0, 0, 0])
+  originals[5] = [1, -1, 3]
+  (frame, own, border) = (Frame(piece), piece.own_points(originals), piece.border_points(originals))
+
+  repays_hubs = each(false, true)
+  recovered = frame.recover(frame.round_offsets(own, border, finest_step, repays_hubs), border)
+  is_close = own.size.all_below(at => squared_distance(own[at], recovered.points[at]) <= 3)
+  expect is_close == repays_hubs
 }
 
 test "offsets that lead off the grid are refused" {

@@ -79,6 +79,26 @@ def write_broom(name, blades, length):
         file.write(f"l {len(positions) - 1} {len(positions)}\n")
 
 
+def write_cones(name, count, blades):
+    """A stack of like fans, each of which hangs from the last by one vertex. The top one ends in
+    a ribbon of slivers, which has a crease at its far end."""
+    turns = [6 * i / blades for i in range(blades)]
+    positions, triangles = [], []
+    for level in range(count):
+        hub = len(positions)
+        positions.append((0.3, 0.1, level + 1))
+        positions += [(math.cos(t), math.sin(t), level + t * t / 80) for t in turns]
+        triangles += [(hub, hub + i, hub + i + 1) for i in range(1, blades)]
+        if level > 0:
+            triangles.append((hub - 1, hub, hub + 1))
+    first = len(positions) - 1
+    positions += [(2 + i % 2, i * 0.000288, 0) for i in range(8)]
+    triangles += [(i, i + 1, i + 2) for i in range(first, len(positions) - 2)]
+    write_obj(name, positions, triangles)
+    with open(name, "a") as file:
+        file.write(f"l {len(positions) - 1} {len(positions)}\n")
+
+
 def write_door(name, columns, hem):
     """A crowned skin that turns through a 2 mm fillet into a flange. With `hem`, the fillet's first
     strip is between two creases."""
@@ -261,3 +281,8 @@ for hem in (False, True):
     write_door("door.obj", 100, hem)
     for limit in (0.01, 0.1, 1, 45):
         check_tilt("door.obj", "0.2", limit, 50)
+
+# What the finest step loses at each hub adds up along the stack, and would tilt the slivers.
+write_cones("cones.obj", 30, 8100)
+summary = run("encode cones.obj -t 0.01 --max-tilt 1 -o coded.sbp")
+assert float(re.search(r"smooth coder (\S+) degrees", summary)[1]) <= 1
