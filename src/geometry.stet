@@ -36,19 +36,28 @@ pub fn encode(
     start = coded.size
     stage = stage_at(all_pieces, start)
     fits = parallel.filled_by(stage.size, at => {
-      piece = stage[at]
-      (targets, original_border) = (piece.own_points(originals), piece.border_points(originals))
-      fit_piece(
-        piece,
-        targets,
-        original_border,
-        piece.border_points(placed),
+      encode_piece(
+        stage[at],
+        originals,
+        stage[at].border_points(placed),
         radius,
         goals.get(start + at),
       )
     })
 
     spec at_start = placed
+    prove every at, found in fits {
+      is_chosen(
+        stage[at],
+        found.coded,
+        border_of(stage[at], at_start),
+        found.points,
+        originals,
+        radius,
+        goals.get(start + at),
+      )
+    }
+
     for at, found in take fits {
       invariant placed.size == originals.size and coded.size == start + at
       invariant every done, code in coded {
@@ -116,6 +125,27 @@ pub fn decode(all_pieces: [Piece], coded: [CodedPiece], vertex_count: Size) -> L
 fn stage_at(all_pieces: [Piece], start: Size) -> [Piece] {
   rest = all_pieces[start..]
   rest[..rest.find_where(piece => piece.role != rest[0].role) else rest.size]
+}
+
+fn encode_piece(
+  piece: Piece,
+  originals: [Point],
+  border: [Point],
+  radius: Radius,
+  goal: TiltGoal?,
+) -> Fit {
+  claim if succeeds {
+    is_chosen(piece, result.coded, border, result.points, originals, radius, goal)
+  }
+
+  fit_piece(
+    piece,
+    piece.own_points(originals),
+    piece.border_points(originals),
+    border,
+    radius,
+    goal,
+  )
 }
 
 fn decode_piece(piece: Piece, coded: CodedPiece, border: [Point]) -> List<Point> {

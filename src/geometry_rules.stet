@@ -33,7 +33,18 @@ spec fn is_encoded(
   radius: Radius,
   goal: TiltGoal?,
 ) -> Bool {
-  (own, border) = (own_of(piece, points), border_of(piece, points))
+  is_chosen(piece, coded, border_of(piece, points), own_of(piece, points), originals, radius, goal)
+}
+
+spec fn is_chosen(
+  piece: Piece,
+  coded: CodedPiece,
+  border: [Point],
+  own: [Point],
+  originals: [Point],
+  radius: Radius,
+  goal: TiltGoal?,
+) -> Bool {
   targets = own_of(piece, originals)
   is_fit(piece, coded, border, own, targets, radius)
     and fitted(piece, targets, border_of(piece, originals), border, radius, goal) is some(found)

@@ -89,6 +89,20 @@ pub data Worst { degrees: F64, at: Size }
 // Returns the greatest tilt and the earliest triangle that has it, leaving out those that are too
 // thin. It's none if they all are.
 pub fn find_worst(original: Mesh, changed: Mesh, thin_below: F64) -> Worst? {
+  // No triangle that counts tilts further. The one that's named counts, and ties with the greatest.
+  claim if result is some(worst) {
+    every triangle in original.triangles {
+      is_too_thin(original, triangle, thin_below)
+        or not of_triangle(original, changed, triangle) > worst.degrees
+    }
+  }
+
+  claim if result is some(worst) {
+    original.triangles.get(worst.at) is some(named)
+      and not is_too_thin(original, named, thin_below)
+      and of_triangle(original, changed, named) >= all_but_rounding * worst.degrees
+  }
+
   var tilts = List<Worst>(), greatest = 0.0
   for at, triangle in original.triangles {
     if is_too_thin(original, triangle, thin_below) { continue }
