@@ -31,11 +31,12 @@ None.
 - The tolerance is from 1e-30 to 1e30, and no coordinate may be more than a billion times it.
 - An anchor is precise to a ten-thousandth of the tolerance.
 - A junction of creases, a crease that meets no junction, and a surface that touches no crease each start with an anchor at their first vertex, since they have no position without one. The printed count includes those.
-- Crease vertices stay within about half of the tolerance. Smoothing may go around the end of a crease that stops in the middle of a panel.
+- Crease vertices stay within about half of the tolerance, and with any limit on tilt they're as precise as anchors. Smoothing may go around the end of a crease that stops in the middle of a panel.
 - A strip that's one edge wide between two creases, such as a hem, may lean, within the tolerance and any limit on tilt.
 - A mesh that encodes without a limit on tilt should encode with one. Plain rounding ignores the limit.
 - The sample fender at 0.2 takes under 10,000 bytes with a limit of 0.1, and under 6,500 with a limit of 5.
-- The report numbers triangles from 1 in the input's order, with no commas, and a tie for the worst tilt goes to the earliest. Angles are rounded down to four figures.
+- The report numbers triangles from 1 in the input's order, with no commas, and a tie for the worst tilt goes to the earliest. Tilts that agree to nine figures are a tie, and a height that's as close to the line isn't too thin. Angles are rounded down to four figures.
+- For the limit and the worst tilts, a triangle has collapsed if its corners are in line as nearly as floats can tell. For the means, it has to have no area at all as floats.
 - The report leaves out the worst tilts if every triangle is too thin, and the count of thin ones if none is. The means count thin triangles too.
 - In the picture, triangles that are repeated or wound the wrong way leave no mark. An edge that three or more triangles share is drawn sharp.
 - `decode` refuses a forged file with a crease that isn't a triangle's edge.

@@ -16,8 +16,9 @@ Compresses a triangle mesh so that its reflections stay smooth. Plain rounding o
     1,137,430 bytes in, 4,581 out (2.81 bits per vertex), 8 anchors
     plain rounding: greatest error 0.1968, mean tilt 1.087 degrees
     smooth coder:   greatest error 0.1983, mean tilt 0.03897 degrees
+    worst tilt: plain rounding 5.111 degrees at triangle 11000, smooth coder 0.3166 degrees at triangle 22209
 
-Tilt is how far the triangles have turned. fender.png shows striped reflections in the original, in plain rounding at the same tolerance, and in the decoded mesh.
+A triangle's tilt is the angle between the way it faces in your file and the way it faces afterwards, or 90 degrees if it collapses. Triangles are numbered from 1, in your file's order. fender.png shows striped reflections in the original, in plain rounding at the same tolerance, and in the decoded mesh.
 
 The input is a Wavefront OBJ file of triangles, and the tolerance is a straight-line distance in its units. To mark a crease, list its vertices on an `l` line, as in `l 4 5 6`.
 
@@ -27,25 +28,46 @@ If a line break is lost, so that a face or a crease runs onto a `vn`, `vt` or `s
 
 An evenly spaced mesh like the sample takes 2 or 3 bits per vertex. An uneven one like a scan takes about 35, and more if its triangles are in no order. Copies add little: the sample takes 5,196 bytes as loose triangles, and a copy along a seam between patches takes about a byte. On four cores, meshes of 30,000 to 100,000 vertices took 1 to 10 seconds to encode, and those of a million took 30 to 90 seconds and 800 MB. Decoding takes about a third as long.
 
+## Limiting tilt
+
+    ./panel encode fender.obj --tolerance 0.2 --max-tilt 0.1 -o fender.sbp
+
+With `--max-tilt`, from 0.01 to 45 degrees, no triangle tilts more than that, and every vertex is still within the tolerance. If the limit can't be met, `encode` fails and writes nothing. `decode` needs no option.
+
+The exception is a triangle that's too thin: its least height, times the sine of the limit, is under a thousandth of the tolerance. (Least height is twice the area over the longest side.) At a tolerance of 0.2, that's one under 0.0115 high with a limit of 1, or under 0.115 with a limit of 0.1. It's kept, but may tilt freely. **A lower tolerance holds thinner ones.** A tighter limit lets more of them off, so look for this line in the report:
+
+    too thin: 2 triangles, starting at triangle 1
+
+The worst tilts leave those out, and the means count them. With no limit, the report takes the sine as 1.
+
+| Bytes, at a tolerance of 0.2 | No limit | 1 degree | 0.1 degrees |
+|-|-:|-:|-:|
+| The sample fender | 4,581 | 4,842 | 6,366 |
+| An unevenly spaced door with a 2 mm fillet, of 5,100 vertices | 11,765 | 14,315 | 20,067 |
+
+With any limit, creases are stored as precisely as anchors, which is all that the fender pays for at 1 degree or more. Each surface between creases is rounded more finely only if it needs to be, but then all over, so its narrowest triangles set the price. Halving the limit from there adds up to 3 bits per vertex. On meshes of half a million to a million vertices, a limit added up to a quarter to the time that it takes to encode, and a tenth to the memory. A surface that has to be tried several times can take twice as long.
+
 ## What's proved, checked and tested
 
-**Proved,** for any run that succeeds. The proofs about shape are in the coder's integer grid, whose unit is a ten-thousandth of the tolerance or less. Converting to and from that grid is only checked and tested.
+**Proved,** for any run that succeeds. The proofs about shape are in the coder's integer grid, whose unit is a ten-thousandth of the tolerance or less. Converting to and from that grid is only checked and tested. They all hold with a limit on tilt as they do without.
 - **Reading.** The mesh has a vertex for each `v` line, a triangle for each `f` line and a crease edge for each step of an `l` line, in order and as they're written. That no other line hides one is only tested.
 - **Seams.** Vertices that go in at the same place come back at exactly the same place, and no others are welded. A crease that's marked on any copies is a crease of the welded mesh. The next three rules are about that mesh.
 - **Creases.** However you move the vertices on one side of a mesh's creases, without making or parting any copies, the creases and the other side decode to exactly the same points. That's true of any layout, with junctions and closed loops. A vertex on a crease is only given neighbors along creases, a junction is given none, and any other vertex only ones that it shares a triangle with. That it's given all of those, and that the solver keeps to them within one piece, as around a crease that stops short, is only tested. (A piece is a junction, a run of crease, or a surface between creases.)
 - **Choosing anchors.** Decode with the anchors that were chosen so far, and the next one goes to the whole mesh's greatest error, or to a tie. The file lists them piece by piece, so it's the next in that piece's list. They're added only while that error is too great. This leaves out the one anchor that a free piece starts with (see NOTES.md).
 - **Holding vertices.** An anchored vertex decodes to exactly its original grid point, a vertex on a crease to within half of the tolerance, and any other to within all of it.
+- **The worst tilt.** No triangle that isn't too thin tilts more than the worst that's found, and the triangle that's named tilts that much, to nine figures. The mesh that `encode` has to measure is exactly the one that `decode` returns. How a tilt and a height are worked out, that a tie goes to the earliest, and the printing are only tested.
 - **Damage.** A file whose CRC-32 is wrong is never decoded. One that's forged with a correct CRC may be.
 
 **Checked on every run.** It's proved that neither command can skip these checks, and not that they pass.
-- Before `encode` saves a panel file, it decodes it. The triangles and creases have to be exactly the input's, and the copies, offsets and anchors exactly those that were chosen. Every vertex has to be within the tolerance, and every anchored one within a ten-thousandth of it. These distances are measured in floating point.
+- Before `encode` saves a panel file, it decodes it. The triangles and creases have to be exactly the input's, and the copies, offsets and anchors exactly those that were chosen. Every vertex has to be within the tolerance, and every anchored one within a ten-thousandth of it. With a limit, every triangle has to be within it or too thin, by the measures that the report uses. These distances and angles are measured in floating point, so near a billion tolerances from zero a printed tilt's last figure may be off.
 - Before `decode` saves OBJ text, it reads it back, and has to get exactly the decoded mesh.
 
 **Only tested**
 - Valid input is accepted, and the encoder reaches the tolerance, on generated tangles and on large, awkward meshes. The large ones are measured from text to text, in exact decimals.
+- A limit on tilt can be met, and creases then lose nothing. That's tried on tangles, on strips that are barely thick enough with ten layouts of creases, and on a stack of large fans. On the fender, a door, a scan and a fan, the tilts and the report are measured again in exact decimals.
 - Each vertex decodes to just where it does if the mesh is welded beforehand, with the same report on anchors, errors and tilts, and the same picture. On loose triangles a copy takes under a byte. Two files from earlier builds decode as they did.
 - A line that may hide a triangle, such as `F 1 2 3`, is refused, and a file that's wrapped or partly zeroed is read whole or not at all. So is one in which a statement has run onto a whole `v`, `f`, `l`, `vn` or `s` line, or a `vt` line of two numbers.
-- Reflections are smooth. On domes with ten layouts of creases, no vertex moves an eighth of the tolerance against its neighbors' average, even at an anchor or a rim. The worst kink between two triangles is under a fifth of plain rounding's worst. At the tip of a crease that stops in mid-panel there's a slight dimple, and the limit is two fifths.
+- Reflections are smooth. On domes with ten layouts of creases, no vertex moves an eighth of the tolerance against its neighbors' average, even at an anchor or a rim. The worst kink between two triangles is under a fifth of plain rounding's worst. At the tip of a crease that stops in mid-panel there's a slight dimple, and the bound is two fifths. The same goes with a limit on tilt.
 - The shape matches a plain least-squares solver's, so an anchor on a surface leaves no dimple.
 - Files that are changed or cut short are refused, and forged ones don't crash the decoder. A small file can stand for a huge mesh, though, and the decoder doesn't limit its memory.
 - The pictures, the printed figures, and that an output never overwrites the input or the other output.
@@ -58,6 +80,7 @@ An evenly spaced mesh like the sample takes 2 or 3 bits per vertex. An uneven on
 | welding | which vertices are copies of one point |
 | neighbors, pieces | who is averaged with whom, and cutting at creases |
 | grid, shape, fit, geometry | offsets and anchors. Start at shape |
+| tilt, tilt_goal | measuring tilt, and what a limit asks of each piece |
 | solver, laplacian, fixed_point | conjugate gradients with multigrid, in integers |
 | codec, triangle_stream, copy_stream, piece_stream, range_coder | the file format |
 | geometry_promises | the claims about a whole mesh's creases and anchors |
