@@ -45,7 +45,7 @@ The worst tilts leave those out, and the means count them. With no limit, the re
 | The sample fender | 4,581 | 4,842 | 6,366 |
 | An unevenly spaced door with a 2 mm fillet, of 5,100 vertices | 11,765 | 14,315 | 20,067 |
 
-With any limit, creases are stored as precisely as anchors, which is all that the fender pays for at 1 degree or more. Each surface between creases is rounded more finely only if it needs to be, but then all over, so its narrowest triangles set the price. Halving the limit from there adds up to 3 bits per vertex. On meshes of half a million to a million vertices, a limit added up to a quarter to the time that it takes to encode, and a tenth to the memory. A surface that has to be tried several times can take twice as long.
+With any limit, creases are stored as precisely as anchors, which is all that the fender pays for at 1 degree or more. Each surface between creases is rounded more finely only if it needs to be, but then all over, so its narrowest triangles set the price. Halving the limit from there adds about 3 bits per vertex to an uneven mesh, and less to an even one. On meshes of half a million to a million vertices, a limit added up to a third to the time that it takes to encode, and a tenth to the memory. One whose surface had to be tried many times took twice as long.
 
 ## What's proved, checked and tested
 
