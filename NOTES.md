@@ -1,12 +1,13 @@
 # Notes
 
 ## Open questions
-None.
+- Should normals stay sharp at a crease? The ticket for `--normals` doesn't list creases among the places where it doesn't smooth, but rule 3 says that smoothing never crosses one. For now they stay sharp.
+- For normals, are vertices copies if they went in at one place, or if they come out at one? For now it's the first, as everywhere else. So vertices that were merely close stay separate even if they decode alike, and a seam in a panel file from before meshes were welded still shows, until it's encoded again from the original.
 
 ## Rules that must always hold
 1. I get my triangle list back exactly: the same triangles, in the same order, with the same corners.
 2. Every decoded vertex is within the distance that I stated of its original.
-3. Smoothing never crosses an edge that I marked as a crease, whichever patch I marked it on.
+3. Smoothing never crosses an edge that I marked as a crease, whichever patch I marked it on. That goes for normals too.
 4. Each new anchor goes to the vertex with the greatest remaining error.
 5. An anchor holds its vertex precisely, and leaves no dimple in the reflections. The tip of a crease that stops in the middle of a panel may leave a slight one, even where it's an anchor.
 6. A damaged file is refused, and isn't decoded into some other shape.
@@ -14,6 +15,8 @@ None.
 8. With a limit on tilt, no decoded triangle tilts more than it, except those that the report counts as too thin. If that can't be met, nothing is written.
 9. Every rule about distance, triangles, creases, anchors and seams holds with a limit as it does without. So a dent on one side of a crease changes nothing on the crease or beyond it.
 10. The worst tilt that's reported is true of the mesh that I decode.
+11. With `--normals`, I get the same vertices, triangles and `l` lines as without it.
+12. Every corner names a normal that's in the file, and that has length 1, to the decimals printed.
 
 ## Other rules
 - Each edge of an `l` line is a crease. Smoothing groups, stored normals and sharp angles mark nothing.
@@ -39,6 +42,9 @@ None.
 - For the limit and the worst tilts, a triangle has collapsed if its corners are in line as nearly as floats can tell. For the means, it has to have no area at all as floats.
 - The report leaves out the worst tilts if every triangle is too thin, and the count of thin ones if none is. The means count thin triangles too.
 - In the picture, triangles that are repeated or wound the wrong way leave no mark. An edge that three or more triangles share is drawn sharp.
+- A normal is shared by the triangles that can be reached from each other by going around its point, from one to the next across a shared edge. So it may be smoothed around the end of a crease, or of an edge that three triangles share, where that stops in the middle of a panel.
+- A triangle that has the same point twice isn't counted among those that share an edge. One whose three points are in line is, and is smoothed through.
+- For normals, a sum or an area is nothing only if it's exactly zero, in the decimals that `decode` prints.
 - `decode` refuses a forged file with a crease that isn't a triangle's edge.
 - `decode` has no limit on memory, so a small forged file can take gigabytes before it's refused.
 - Outputs replace existing files, whole or not at all, but never the input or each other. The panel file is saved before the picture.
