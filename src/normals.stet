@@ -1,7 +1,7 @@
 // Which way a mesh faces, which is all that a reflection depends on.
 import graph { UnionFind }
 import vectors { Vec3, vec3 }
-import ./mesh { Mesh, Triangle, sides }
+import ./mesh { Edge, Mesh, Triangle, sides }
 import ./winding { match_sides, next_corner }
 
 pub type Direction = Vec3<F64>
@@ -16,7 +16,7 @@ pub fn area_normal(surface: Mesh, triangle: Triangle) -> Direction {
 // that can be reached by going around that vertex without crossing a crease. Only triangles that
 // are wound alike are averaged.
 pub fn corner_normals(surface: Mesh) -> List<Direction> {
-  fans = label_fans(surface)
+  fans = label_fans(surface.triangles, surface.creases)
   var totals = List.filled(fans.size, vec3(0.0, 0.0, 0.0))
   for corner, fan in fans {
     totals[fan] += area_normal(surface, surface.triangles[corner / 3])
@@ -25,22 +25,20 @@ pub fn corner_normals(surface: Mesh) -> List<Direction> {
   fans.map(fan => totals[fan].normalize_or_zero())
 }
 
-// Gives the same label to the corners that share a normal.
-fn label_fans(surface: Mesh) -> List<Size> {
-  creases = Set.of(surface.creases)
+// Gives the same label to the corners that share a normal. Each label is the number of a corner.
+pub fn label_fans(triangles: [Triangle], creases: [Edge]) -> List<Size> {
+  marked = Set.of(creases)
   var fans = UnionFind.new()
-  for side, across in match_sides(surface.triangles) {
+  for side, across in match_sides(triangles) {
     other = across else continue
-    if creases.has(sides(surface.triangles[side / 3])[side % 3]) { continue }
+    if marked.has(sides(triangles[side / 3])[side % 3]) { continue }
 
     // The other side has to come back to this one's corner, or their normals would cancel.
     end = next_corner(other)
-    if surface.triangles[side / 3][side % 3] == surface.triangles[end / 3][end % 3] {
-      _ = fans.union(side, end)
-    }
+    if triangles[side / 3][side % 3] == triangles[end / 3][end % 3] { _ = fans.union(side, end) }
   }
 
-  fans.labels(3 * surface.triangles.size)
+  fans.labels(3 * triangles.size)
 }
 
 pub fn degrees_between(a: Direction, b: Direction) -> F64 {

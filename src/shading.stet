@@ -1,0 +1,46 @@
+// The normals that `decode --normals` writes. They're smoothed around the same fans as the
+// picture's are, but added up on the grid, where nothing is rounded.
+import ./grid { Point, per_axis }
+import ./mesh { Edge, Triangle }
+import ./normals { label_fans }
+import ./unit_normal { Facing, UnitNormal }
+
+pub type Shading {
+  pub readonly normals: List<UnitNormal>,  // Each is listed once, in order of first use.
+  pub readonly of_corners: List<Size>,  // The index of each corner's normal, three to a triangle.
+}
+
+// The mesh has to be welded, or its seams would show.
+pub fn Shading.new(points: [Point], triangles: [Triangle], creases: [Edge]) -> Shading {
+  var listed = List<UnitNormal>(), of_corners = List<Size>(), indexes = Map<UnitNormal, Size>()
+  for normal in smooth(points, triangles, creases) {
+    index = indexes.get_or_insert(normal, listed.size)
+    if index == listed.size { listed.push(normal) }
+    of_corners.push(index)
+  }
+
+  Shading { normals: listed, of_corners }
+}
+
+// Returns each corner's normal.
+fn smooth(points: [Point], triangles: [Triangle], creases: [Edge]) -> List<UnitNormal> {
+  fans = label_fans(triangles, creases)
+  var totals: List<Facing> = List.filled(fans.size, [0, 0, 0])
+  for corner, fan in fans {
+    own = facing(points, triangles[corner / 3])
+    totals[fan] = per_axis(axis => totals[fan][axis] + own[axis])
+  }
+
+  List.filled_by(fans.size, corner => {
+    UnitNormal.along(totals[fans[corner]])
+      else UnitNormal.along(facing(points, triangles[corner / 3]))
+      else unit_normal.up
+  })
+}
+
+// Its length is twice the triangle's area.
+fn facing(points: [Point], triangle: Triangle) -> Facing {
+  (a, b, c) = (points[triangle[0]], points[triangle[1]], points[triangle[2]])
+  (u, v) = (per_axis(axis => i128(b[axis] - a[axis])), per_axis(axis => i128(c[axis] - a[axis])))
+  [u[1] * v[2] - u[2] * v[1], u[2] * v[0] - u[0] * v[2], u[0] * v[1] - u[1] * v[0]]
+}
