@@ -4,6 +4,7 @@ part obj_meaning
 
 import vectors { vec3 }
 import ./mesh { Edge, Mesh, Position, Triangle, Vertex, find_stray_crease }
+import ./shading { Shading }
 
 pub table Problem | message: Str {
   bad_position    | "a vertex needs three finite numbers"
@@ -190,21 +191,40 @@ pub Unwritable is Shown {
 }
 
 // This fails for a mesh that `parse` couldn't have returned, as a forged panel file's may be.
-pub fn write(written: Mesh) -> Text fails Unwritable {
+pub fn write(written: Mesh, shading: Shading? = none) -> Text fails Unwritable {
   // This holds because the text is read back before it's returned.
   claim if succeeds { parse(result) == written }
 
-  text = to_text(written)
+  text = to_text(written, shading)
   read_back = parse(text) catch _ { fail Unwritable {} }
   if read_back != written { fail Unwritable {} }
   text
 }
 
 // Each coordinate gets as many digits as it takes to read back the same.
-fn to_text(written: Mesh) -> Text {
+fn to_text(written: Mesh, shading: Shading?) -> Text {
   var text = ""
   for position in written.positions { text.add("v {position.x} {position.y} {position.z}\n") }
-  for [a, b, c] in written.triangles { text.add("f {Int(a) + 1} {Int(b) + 1} {Int(c) + 1}\n") }
+  if shading is some(shaded) {
+    add_shaded_faces(edit text, written.triangles, shaded)
+  } else {
+    for [a, b, c] in written.triangles { text.add("f {Int(a) + 1} {Int(b) + 1} {Int(c) + 1}\n") }
+  }
+
   for crease in written.creases { text.add("l {Int(crease.low) + 1} {Int(crease.high) + 1}\n") }
   text
+}
+
+fn add_shaded_faces(edit text: Text, triangles: [Triangle], shading: Shading) {
+  require shading.of_corners.size == 3 * triangles.size
+
+  for normal in shading.normals { text.add("vn {normal}\n") }
+  for at, triangle in triangles {
+    text.add("f")
+    for k, vertex in triangle {
+      text.add(" {Int(vertex) + 1}//{shading.of_corners[3 * at + k] + 1}")
+    }
+
+    text.add("\n")
+  }
 }

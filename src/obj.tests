@@ -8,6 +8,15 @@ test "a mesh is written as it was read" {
   expect write(parsed) == square
 }
 
+test "normals go between the vertices and the faces, and each corner names one" {
+  parsed = parse(square)
+  shading = Shading([[0, 0, 0], [4, 0, 0], [4, 4, 0], [0, 4, 3]], parsed.triangles, parsed.creases)
+  expect write(parsed, shading)
+    == "v 0 0 0\nv 1 0 0\nv 1 1 0.25\nv 0 1 -3\n"
+      + "vn 0 0 1\nvn 0.514496 -0.514496 0.685994\n"
+      + "f 1//1 2//1 3//1\nf 3//2 4//2 1//2\nl 1 3\n"
+}
+
 test "what other programs write is understood" {
   text = concat([
     byte_order_mark[..],
