@@ -17,6 +17,7 @@ import ./mesh { Edge, Mesh, Position, Triangle, Vertex }
 import ./piece_stream
 import ./pieces { Piece, is_cut }
 import ./range_coder { Damaged, Decoder, Encoder, NumberModel, max_bits_per_byte }
+import ./shading { Shading }
 import ./tilt { MaxTilt }
 import ./tilt_goal { TiltGoal }
 import ./triangle_stream
@@ -127,7 +128,7 @@ pub fn encode(original: Mesh, tolerance: Tolerance, max_tilt: MaxTilt? = none) -
   if saved.welding != welding { panic("the file doesn't have the copies that were found") }
   if saved.coded != coded { panic("the file doesn't have the code that was chosen") }
 
-  decoded = saved.to_mesh() catch _ { panic("the encoder's own output doesn't decode") }
+  decoded = saved.solve().whole catch _ { panic("the encoder's own output doesn't decode") }
   if not is_faithful(original, decoded, tolerance) { panic("the decoded mesh isn't faithful") }
   if tilt.find_too_tilted(original, decoded, tolerance, max_tilt) is some(at) {
     fail :too_tilted(at)
@@ -216,7 +217,19 @@ pub fn decode(bytes: [u8]) -> Mesh fails DecodeError {
     bytes.size >= 4 and bytes.le32(bytes.size - 4) == crc.crc32(0, bytes[..bytes.size - 4])
   }
 
-  read_contents(bytes).to_mesh()
+  read_contents(bytes).solve().whole
+}
+
+// The copies are those that the file records, since vertices that were merely close may decode to
+// the same place.
+pub fn decode_with_normals(bytes: [u8]) -> (Mesh, Shading) fails DecodeError {
+  claim if succeeds { identical(result.0, decode(bytes)) }
+
+  saved = read_contents(bytes)
+  Solved { whole, points } = saved.solve()
+  triangles = saved.welding.weld_triangles(whole.triangles)
+  shading = Shading(points, triangles, saved.welding.weld_creases(whole.creases))
+  (whole, shading)
 }
 
 fn read_contents(bytes: [u8]) -> Contents fails DecodeError {
@@ -253,19 +266,22 @@ fn read_body(bytes: [u8], grid: Grid, has_copies: Bool) -> Contents {
   Contents { grid, welding, triangles, creases, all_pieces, coded }
 }
 
-fn Contents.to_mesh(self) -> Mesh fails DecodeError {
+// `points` has the grid point of each place.
+type Solved { whole: Mesh, points: List<Point> }
+
+fn Contents.solve(self) -> Solved fails DecodeError {
   // Nothing moves a point after it's decoded, so what's proved of points is true of positions.
   claim if succeeds {
-    points = geometry.decode(@all_pieces, @coded, @welding.first_copies.size)
-    every vertex, place in @welding.places {
-      identical(result.positions[vertex], @grid.position(points[place]))
-    }
+    result.points == geometry.decode(@all_pieces, @coded, @welding.first_copies.size)
+      and every vertex, place in @welding.places {
+        identical(result.whole.positions[vertex], @grid.position(result.points[place]))
+      }
   }
 
   claim if succeeds {
-    result.positions.size == @welding.places.size
-      and result.triangles == @triangles
-      and result.creases == @creases
+    result.whole.positions.size == @welding.places.size
+      and result.whole.triangles == @triangles
+      and result.whole.creases == @creases
   }
 
   // The encoder never writes a piece that's unstable, so one of those is damage too.
@@ -273,11 +289,8 @@ fn Contents.to_mesh(self) -> Mesh fails DecodeError {
     fail :damaged
   }
 
-  Mesh {
-    positions: @welding.places.map(place => @grid.position(points[place])),
-    triangles: @triangles,
-    creases: @creases,
-  }
+  positions = @welding.places.map(place => @grid.position(points[place]))
+  Solved { whole: Mesh { positions, triangles: @triangles, creases: @creases }, points }
 }
 
 // Returns the first copy at each anchored place.

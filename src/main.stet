@@ -27,6 +27,7 @@ data Encode {
 
 data Decode {
   out: cli.File,  // the OBJ file to write
+  normals: Bool,  // give each corner a normal, which is smooth across seams and sharp at creases
 }
 
 data Sample {
@@ -84,8 +85,8 @@ fn encode(input: Path, out: Path, tolerance: Tolerance, max_tilt: MaxTilt?, pict
   io.print_error(report.describe(original, text.size, encoded, rounded, thin_below))
 }
 
-fn decode(input: Path, out: Path) {
-  // The text that's saved reads back as exactly the mesh in the panel file.
+fn decode(input: Path, out: Path, with_normals: Bool) {
+  // The text that's saved reads back as exactly the mesh in the panel file, with normals or not.
   claim if succeeds { io.save called }
   claim before io.save(path, text, _) {
     path == out and any io.read(from, _) returned panel {
@@ -94,7 +95,12 @@ fn decode(input: Path, out: Path) {
   }
 
   keep_apart(input, out)
-  io.save(out, obj.write(codec.decode(io.read(input))))
+  if with_normals {
+    (decoded, shading) = codec.decode_with_normals(io.read(input))
+    io.save(out, obj.write(decoded, shading))
+  } else {
+    io.save(out, obj.write(codec.decode(io.read(input))))
+  }
 }
 
 fn keep_apart(kept: Path, out: Path) {
@@ -110,7 +116,7 @@ fn run(command: Command) {
       options.max_tilt,
       options.picture?.path(),
     )
-    :decode(input, options) => decode(input.path(), options.out.path())
+    :decode(input, options) => decode(input.path(), options.out.path(), options.normals)
     :sample(options) => io.save(options.out.path(), obj.write(sample.fender(options.rows)))
   }
 }
