@@ -6,6 +6,7 @@ import ./mesh { sides }
 import ./normals { area_normal }
 import ./obj
 import ./sample
+import ./unit_normal { UnitNormal }
 
 // No limit on tilt, and one that makes a dome's steps finer.
 const limits: List<MaxTilt?> = [none, 0.01]
@@ -203,6 +204,52 @@ test "bending one crease changes none of the others that it meets" {
   expect_dent_to_stay(:spoked_ring, (x, y) => not (4 <= x <= 12 and 4 <= y <= 12))
 }
 
+// Returns the normal of each corner of the decoded mesh.
+fn decoded_normals(original: Mesh, tolerance: Tolerance) -> List<UnitNormal> {
+  bytes = encode(original, tolerance).bytes
+  (decoded, shading) = decode_with_normals(bytes)
+  expect decoded == decode(bytes)
+  shading.of_corners.map(index => shading.normals[index])
+}
+
+test "any tangle has the normals of its welded mesh" (
+  places: List<(u8, u8)>,
+  faces: List<(u8, u8, u8, Bool)>,
+) {
+  tangle = crowded_tangle(places, faces)
+  expect decoded_normals(tangle, 0.3) == decoded_normals(slowly_welded(tangle), 0.3)
+}
+
+test "so do loose triangles, whichever side their creases are marked on" {
+  dome = Mesh { ..uneven_dome(8), creases: creases_for(each(Layout.all), 8) }
+  loose = loosened(Mesh { ..dome, triangles: each(dome.triangles, dome.triangles.reversed()) })
+  expect decoded_normals(loose, 0.1) == decoded_normals(slowly_welded(loose), 0.1)
+}
+
+test "a dent changes no normal beyond a crease, even on the crease itself" {
+  dome = Mesh { ..uneven_dome(8), creases: creases_for(each(Layout.across, :hem, :tee, :cross), 8) }
+  var dented = copy dome
+  for edit position in dented.positions[..4 * 9] { position.z -= 7.0 }
+
+  // Rows 0 to 3 have the first half of the corners, and the crease is along row 4.
+  (before, after) = (decoded_normals(loosened(dome), 0.1), decoded_normals(loosened(dented), 0.1))
+  half = before.size / 2
+  expect after[half..] == before[half..] and after[half - 1] != before[half - 1]
+}
+
+test "vertices that are merely close don't share a normal, even if they decode alike" {
+  dome = uneven_dome(4)
+  lining = dome.positions.map(position => position + vec3(0.0, 0.0, 1e-12))
+  lined = Mesh {
+    positions: dome.positions + lining,
+    triangles: dome.triangles + dome.triangles.map(([a, b, c]) => [a + 25, b + 25, c + 25]),
+  }
+
+  decoded = decode(encode(lined, 0.1).bytes)
+  expect decoded.positions[..25] == decoded.positions[25..]
+  expect decoded_normals(lined, 0.1) == decoded_normals(dome, 0.1) + decoded_normals(dome, 0.1)
+}
+
 test "any changed, missing or extra byte is noticed" {
   bytes = encode(each(creased_dome(3), loosened(creased_dome(3))), 0.1).bytes
   for at in 0..bytes.size {
@@ -233,6 +280,7 @@ test "a forged file with a correct checksum doesn't crash the decoder" {
     var forged = copy body
     forged[bit / 8] ^= u8(1) << (bit % 8)
     _ = decode(wrap_body(has_copies, 0.1, forged)) catch :damaged { continue }
+    _ = decode_with_normals(wrap_body(has_copies, 0.1, forged))
   }
 }
 
@@ -249,4 +297,17 @@ const saved_open_seam: [u8] = embed "../test/open_seam.sbp"
 
 test "so does one whose seam was coded apart" {
   expect crc.crc32(0, obj.write(decode(saved_open_seam))) == 0x062f6500
+}
+
+test "both get one normal for each vertex, or two along the fender's crease" {
+  (saved, split_count) = each((saved_fender, 61), (saved_open_seam, 0))
+  (decoded, shading) = decode_with_normals(saved)
+  expect obj.parse(obj.write(decoded, shading)) == decode(saved)
+
+  var named = Set<(Vertex, Size)>()
+  for corner, index in shading.of_corners {
+    named.add((decoded.triangles[corner / 3][corner % 3], index))
+  }
+
+  expect named.size == decoded.positions.size + split_count
 }
