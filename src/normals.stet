@@ -2,7 +2,7 @@
 import graph { UnionFind }
 import vectors { Vec3, vec3 }
 import ./mesh { Edge, Mesh, Triangle, sides }
-import ./winding { match_sides, next_corner }
+import ./winding { edge_of, match_sides, next_corner }
 
 pub type Direction = Vec3<F64>
 
@@ -27,11 +27,27 @@ pub fn corner_normals(surface: Mesh) -> List<Direction> {
 
 // Gives the same label to the corners that share a normal. Each label is the number of a corner.
 pub fn label_fans(triangles: [Triangle], creases: [Edge]) -> List<Size> {
-  marked = Set.of(creases)
+  // No fan reaches across a crease, or through a point where triangles only touch.
+  claim result.size == 3 * triangles.size
+  claim every is_marked: List<Bool> {
+    if is_one_side(is_marked, triangles, creases) {
+      every corner, fan in result { is_marked.get(fan / 3) == is_marked.get(corner / 3) }
+    }
+  }
+
+  creased = Set.of(creases)
   var fans = UnionFind.new()
   for side, across in match_sides(triangles) {
+    invariant every is_marked: List<Bool> {
+      if is_one_side(is_marked, triangles, creases) {
+        every corner in 0..3 * triangles.size {
+          is_marked.get(fans.smallest_in_set(corner) / 3) == is_marked.get(corner / 3)
+        }
+      }
+    }
+
     other = across else continue
-    if marked.has(sides(triangles[side / 3])[side % 3]) { continue }
+    if creased.has(sides(triangles[side / 3])[side % 3]) { continue }
 
     // The other side has to come back to this one's corner, or their normals would cancel.
     end = next_corner(other)
@@ -39,6 +55,17 @@ pub fn label_fans(triangles: [Triangle], creases: [Edge]) -> List<Size> {
   }
 
   fans.labels(3 * triangles.size)
+}
+
+// The marked triangles share no edge with the rest, except for creases.
+pub spec fn is_one_side(is_marked: [Bool], triangles: [Triangle], creases: [Edge]) -> Bool {
+  is_marked.size == triangles.size and every a in 0..3 * triangles.size {
+    every b in 0..3 * triangles.size {
+      if edge_of(a, triangles) is some(edge) and edge_of(b, triangles) == edge {
+        creases.has(edge) or is_marked[a / 3] == is_marked[b / 3]
+      }
+    }
+  }
 }
 
 pub fn degrees_between(a: Direction, b: Direction) -> F64 {

@@ -9,11 +9,25 @@ pub type Shading {
   pub readonly normals: List<UnitNormal>,  // Each is listed once, in order of first use.
   pub readonly of_corners: List<Size>,  // The index of each corner's normal, three to a triangle.
 }
+  claim every index in @of_corners { index < @normals.size }
 
 // The mesh has to be welded, or its seams would show.
 pub fn Shading.new(points: [Point], triangles: [Triangle], creases: [Edge]) -> Shading {
+  // Each corner names its own normal, and none is listed twice.
+  claim result.of_corners.size == 3 * triangles.size
+  claim result.of_corners.map(index => result.normals[index]) == smooth(points, triangles, creases)
+  claim every a, one in result.normals {
+    every b, other in result.normals { a == b or one != other }
+  }
+
   var listed = List<UnitNormal>(), of_corners = List<Size>(), indexes = Map<UnitNormal, Size>()
-  for normal in smooth(points, triangles, creases) {
+  smoothed = smooth(points, triangles, creases)
+  for corner, normal in smoothed {
+    invariant of_corners.size == corner
+    invariant every done, index in of_corners { listed.get(index) == smoothed[done] }
+    invariant every known, index in indexes { listed.get(index) == known }
+    invariant every index, known in listed { indexes.get(known) == index }
+
     index = indexes.get_or_insert(normal, listed.size)
     if index == listed.size { listed.push(normal) }
     of_corners.push(index)

@@ -5,14 +5,26 @@ import ./mesh { Edge, Triangle, sides }
 // Side k of triangle t is number 3 * t + k, as is the corner that it starts from.
 pub fn next_corner(corner: Size) -> Size { corner - corner % 3 + (corner + 1) % 3 }
 
+pub spec fn edge_of(side: Int, triangles: [Triangle]) -> Edge? {
+  if 0 <= side < 3 * triangles.size { sides(triangles[side / 3])[side % 3] } else { none }
+}
+
 // Returns the side that's across each side. That's none at a rim, and where three or more triangles
 // meet. A triangle that has a vertex twice is beside nothing.
 pub fn match_sides(triangles: [Triangle]) -> List<Size?> {
+  claim result.size == 3 * triangles.size and every side, found in result {
+    if found is some(other) { edge_of(other, triangles) == edge_of(side, triangles) }
+  }
+
   var across: List<Size?> = List.filled(3 * triangles.size, none)
   var met = Map<Edge, Meeting>()
   for at, triangle in triangles {
+    invariant every edge, meeting in met { is_along(meeting, edge, triangles) }
+
     if sides(triangle).any(edge => edge.low == edge.high) { continue }
     for k, edge in sides(triangle) {
+      invariant every known, meeting in met { is_along(meeting, known, triangles) }
+
       met[edge] = match met.get(edge) {
         none => :rim(3 * at + k)
         some(:rim(first)) => :pair(first, 3 * at + k)
@@ -29,6 +41,14 @@ pub fn match_sides(triangles: [Triangle]) -> List<Size?> {
 }
 
 type Meeting = rim(Size) | pair(Size, Size) | crowd
+
+spec fn is_along(meeting: Meeting, edge: Edge, triangles: [Triangle]) -> Bool {
+  match meeting {
+    :rim(a) => edge_of(a, triangles) == edge
+    :pair(a, b) => edge_of(a, triangles) == edge and edge_of(b, triangles) == edge
+    :crowd => true
+  }
+}
 
 // Leaves out repeats, such as the back of a double-sided mesh, and winds each sheet of triangles
 // the way that most of it goes.
