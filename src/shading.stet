@@ -1,8 +1,10 @@
 // The normals that `decode --normals` writes. They're smoothed around the same fans as the
 // picture's are, but added up on the grid, where nothing is rounded.
+part shading_promises
+
 import ./grid { Point, per_axis }
 import ./mesh { Edge, Triangle }
-import ./normals { label_fans }
+import ./normals { is_one_side, label_fans }
 import ./unit_normal { Facing, UnitNormal }
 
 pub type Shading {
@@ -39,17 +41,31 @@ pub fn Shading.new(points: [Point], triangles: [Triangle], creases: [Edge]) -> S
 // Returns each corner's normal.
 fn smooth(points: [Point], triangles: [Triangle], creases: [Edge]) -> List<UnitNormal> {
   fans = label_fans(triangles, creases)
+  facings = facings_of(points, triangles)
+  totals = add_up(facings, fans)
+  List.filled_by(fans.size, corner => normal_for(totals[fans[corner]], facings[corner / 3]))
+}
+
+// Returns the sum for each fan, by its label. `facings` has one item for each triangle.
+fn add_up(facings: [Facing], fans: [Size]) -> List<Facing> {
+  claim result.size == fans.size and are_sums(result, facings, fans)
+
   var totals: List<Facing> = List.filled(fans.size, [0, 0, 0])
   for corner, fan in fans {
-    own = facing(points, triangles[corner / 3])
-    totals[fan] = per_axis(axis => totals[fan][axis] + own[axis])
+    invariant totals.size == fans.size and are_sums(totals, facings, fans[..corner])
+
+    totals[fan] = per_axis(axis => totals[fan][axis] + facings[corner / 3][axis])
   }
 
-  List.filled_by(fans.size, corner => {
-    UnitNormal.along(totals[fans[corner]])
-      else UnitNormal.along(facing(points, triangles[corner / 3]))
-      else unit_normal.up
-  })
+  totals
+}
+
+fn normal_for(total: Facing, own: Facing) -> UnitNormal {
+  UnitNormal.along(total) else UnitNormal.along(own) else unit_normal.up
+}
+
+fn facings_of(points: [Point], triangles: [Triangle]) -> List<Facing> {
+  triangles.map(triangle => facing(points, triangle))
 }
 
 // Its length is twice the triangle's area.
