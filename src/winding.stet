@@ -5,15 +5,20 @@ import ./mesh { Edge, Triangle, sides }
 // Side k of triangle t is number 3 * t + k, as is the corner that it starts from.
 pub fn next_corner(corner: Size) -> Size { corner - corner % 3 + (corner + 1) % 3 }
 
+// A side whose ends are one vertex is no edge.
 pub spec fn edge_of(side: Int, triangles: [Triangle]) -> Edge? {
-  if 0 <= side < 3 * triangles.size { sides(triangles[side / 3])[side % 3] } else { none }
+  if not 0 <= side < 3 * triangles.size { return none }
+  edge = sides(triangles[side / 3])[side % 3]
+  if edge.low == edge.high { none } else { edge }
 }
 
 // Returns the side that's across each side. That's none at a rim, and where three or more triangles
 // meet. A triangle that has a vertex twice is beside nothing.
 pub fn match_sides(triangles: [Triangle]) -> List<Size?> {
   claim result.size == 3 * triangles.size and every side, found in result {
-    if found is some(other) { edge_of(other, triangles) == edge_of(side, triangles) }
+    if found is some(other) {
+      edge_of(side, triangles) is some(edge) and edge_of(other, triangles) == edge
+    }
   }
 
   var across: List<Size?> = List.filled(3 * triangles.size, none)
