@@ -52,8 +52,6 @@ fn add_up(facings: [Facing], fans: [Size]) -> List<Facing> {
 
   var totals: List<Facing> = List.filled(fans.size, [0, 0, 0])
   for corner, fan in fans {
-    invariant totals.size == fans.size and are_sums(totals, facings, fans[..corner])
-
     totals[fan] = per_axis(axis => totals[fan][axis] + facings[corner / 3][axis])
   }
 

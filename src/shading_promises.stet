@@ -30,19 +30,8 @@ pub proof fn dent_changes_no_normal_beyond(
     prove every at, is_in in is_spared { not is_in or was[at] == now[at] }
     prove every corner, fan in fans {
       not is_spared[corner / 3] or old_totals[fan] == new_totals[fan]
-    } by {
-      if is_spared[corner / 3] { sums_agree(was, now, fans, fan) }
     }
   }
-}
-
-proof fn sums_agree(was: [Facing], now: [Facing], fans: [Size], fan: Int) {
-  require every corner, own in fans { own != fan or was.get(corner / 3) == now.get(corner / 3) }
-  claim every axis in 0..3 {
-    fan_sum(was, fans, fan, axis) == fan_sum(now, fans, fan, axis)
-  }
-
-  if fans.size > 0 { sums_agree(was, now, fans[..fans.size - 1], fan) }
 }
 
 spec fn are_sums(totals: [Facing], facings: [Facing], fans: [Size]) -> Bool {

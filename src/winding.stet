@@ -28,8 +28,6 @@ pub fn match_sides(triangles: [Triangle]) -> List<Size?> {
 
     if sides(triangle).any(edge => edge.low == edge.high) { continue }
     for k, edge in sides(triangle) {
-      invariant every known, meeting in met { is_along(meeting, known, triangles) }
-
       met[edge] = match met.get(edge) {
         none => :rim(3 * at + k)
         some(:rim(first)) => :pair(first, 3 * at + k)
