@@ -47,6 +47,24 @@ The worst tilts leave those out, and the means count them. With no limit, the re
 
 With any limit, creases are stored as precisely as anchors, which is all that the fender pays for at 1 degree or more. Each surface between creases is rounded more finely only if it needs to be, but then all over, so its narrowest triangles set the price. Halving the limit from there adds about 3 bits per vertex to an uneven mesh, and less to an even one. On meshes of half a million to a million vertices, a limit added up to a third to the time that it takes to encode, and a tenth to the memory. One whose surface had to be tried many times took twice as long.
 
+## Normals for your own viewer
+
+    ./panel decode fender.sbp --normals -o decoded.obj
+
+This writes `vn` lines between the vertices and the faces, and each corner names one. The vertices, triangles and `l` lines are the same as without the option, and `encode` reads the result as the same mesh.
+
+    v 0.06536 4.06575 -6.70777
+    …
+    vn -0.210447 -0.215348 0.953592
+    …
+    f 1//1 2//2 163//3
+
+A corner's normal is the sum of the ways that the decoded triangles around its point face, weighted by area and scaled to length 1. A triangle faces the side from which its corners run counterclockwise. Copies count as one point, so a seam doesn't show. **Creases stay sharp.** Nor are normals smoothed between parts that only touch at a point, across an edge that three or more triangles share, or between triangles that are wound against each other. A triangle that has the same point twice is beside no other.
+
+If the sum comes to nothing, as on a triangle that's listed again back to front, the corner faces as its own triangle does, or gets `0 0 1` if that has no area. Numbers have up to six decimals. Normals that print the same are written once, in the order that corners first use them.
+
+It works on any panel file. But one from before meshes were welded doesn't say which vertices are copies, so its seams still show until you encode the original again. On a fender of a million vertices, normals took decoding from 11 seconds and 540 MB to 13 seconds and 650 MB, and doubled the text.
+
 ## What's proved, checked and tested
 
 **Proved,** for any run that succeeds. The proofs about shape are in the coder's integer grid, whose unit is a ten-thousandth of the tolerance or less. Converting to and from that grid is only checked and tested. They all hold with a limit on tilt as they do without.
@@ -56,16 +74,19 @@ With any limit, creases are stored as precisely as anchors, which is all that th
 - **Choosing anchors.** Decode with the anchors that were chosen so far, and the next one goes to the whole mesh's greatest error, or to a tie. The file lists them piece by piece, so it's the next in that piece's list. They're added only while that error is too great. This leaves out the one anchor that a free piece starts with (see NOTES.md).
 - **Holding vertices.** An anchored vertex decodes to exactly its original grid point, a vertex on a crease to within half of the tolerance, and any other to within all of it.
 - **The worst tilt.** No triangle that isn't too thin tilts more than the worst that's found, and the triangle that's named tilts that much, to nine figures. The mesh that `encode` has to measure is exactly the one that `decode` returns. How a tilt and a height are worked out, that a tie goes to the earliest, and the printing are only tested.
+- **Normals.** The mesh is exactly the same with them as without. Each corner is given one from the list, and none is listed twice. However the points beyond the welded mesh's creases move, the triangles on this side keep exactly their normals, even at the creases. That they're worked out from the welded mesh, that each normal points the right way, and the printing are only tested.
 - **Damage.** A file whose CRC-32 is wrong is never decoded. One that's forged with a correct CRC may be.
 
 **Checked on every run.** It's proved that neither command can skip these checks, and not that they pass.
 - Before `encode` saves a panel file, it decodes it. The triangles and creases have to be exactly the input's, and the copies, offsets and anchors exactly those that were chosen. Every vertex has to be within the tolerance, and every anchored one within a ten-thousandth of it. With a limit, every triangle has to be within it or too thin, by the measures that the report uses. These distances and angles are measured in floating point, so near a billion tolerances from zero a printed tilt's last figure may be off.
-- Before `decode` saves OBJ text, it reads it back, and has to get exactly the decoded mesh.
+- Before `decode` saves OBJ text, it reads it back, and has to get exactly the decoded mesh, with normals or without.
+- Each normal, once it's rounded to six decimals, has to be the rounding of a vector of length 1.
 
 **Only tested**
 - Valid input is accepted, and the encoder reaches the tolerance, on generated tangles and on large, awkward meshes. The large ones are measured from text to text, in exact decimals.
 - A limit on tilt can be met, and creases then lose nothing. That's tried on tangles, on strips that are barely thick enough with ten layouts of creases, and on a stack of large fans. On the fender, a door, a scan and a fan, the tilts and the report are measured again in exact decimals.
 - Each vertex decodes to just where it does if the mesh is welded beforehand, with the same report on anchors, errors and tilts, and the same picture. On loose triangles a copy takes under a byte. Two files from earlier builds decode as they did.
+- Normals match a slow model on tangles, and on domes with ten layouts of creases. Loose triangles get the welded mesh's, and both files from earlier builds get normals too. On the fender, a fan and tangles at the ends of the tolerance's range, the whole text is worked out again in exact decimals.
 - A line that may hide a triangle, such as `F 1 2 3`, is refused, and a file that's wrapped or partly zeroed is read whole or not at all. So is one in which a statement has run onto a whole `v`, `f`, `l`, `vn` or `s` line, or a `vt` line of two numbers.
 - Reflections are smooth. On domes with ten layouts of creases, no vertex moves an eighth of the tolerance against its neighbors' average, even at an anchor or a rim. The worst kink between two triangles is under a fifth of plain rounding's worst. At the tip of a crease that stops in mid-panel there's a slight dimple, and the bound is two fifths. The same goes with a limit on tilt.
 - The shape matches a plain least-squares solver's, so an anchor on a surface leaves no dimple.
@@ -81,8 +102,9 @@ With any limit, creases are stored as precisely as anchors, which is all that th
 | neighbors, pieces | who is averaged with whom, and cutting at creases |
 | grid, shape, fit, geometry | offsets and anchors. Start at shape |
 | tilt, tilt_goal | measuring tilt, and what a limit asks of each piece |
+| shading, unit_normal | the normals that `decode` writes |
 | solver, laplacian, fixed_point | conjugate gradients with multigrid, in integers |
 | codec, triangle_stream, copy_stream, piece_stream, range_coder | the file format |
-| geometry_promises | the claims about a whole mesh's creases and anchors |
+| geometry_promises, shading_promises | the claims about a whole mesh's creases, anchors and normals |
 | obj_meaning, piece_rules, fit_rules, geometry_rules | the terms and lemmas that claims use |
-| comparison, zebra, normals, winding, plain_rounding, picture | the reflection pictures |
+| comparison, zebra, normals, winding, plain_rounding, picture | the reflection pictures. normals and winding also find the triangles that share a normal, for shading |
