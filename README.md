@@ -67,19 +67,25 @@ It works on any panel file. But one from before meshes were welded doesn't say w
 
 ## What's proved, checked and tested
 
-**Proved,** for any run that succeeds. The proofs about shape are in the coder's integer grid, whose unit is a ten-thousandth of the tolerance or less. Converting to and from that grid is only checked and tested. They all hold with a limit on tilt as they do without.
-- **Reading.** The mesh has a vertex for each `v` line, a triangle for each `f` line and a crease edge for each step of an `l` line, in order and as they're written. That no other line hides one is only tested.
-- **Seams.** Vertices that go in at the same place come back at exactly the same place, and no others are welded. A crease that's marked on any copies is a crease of the welded mesh. The next three rules are about that mesh.
-- **Creases.** However you move the vertices on one side of a mesh's creases, without making or parting any copies, the creases and the other side decode to exactly the same points. That's true of any layout, with junctions and closed loops. A vertex on a crease is only given neighbors along creases, a junction is given none, and any other vertex only ones that it shares a triangle with. That it's given all of those, and that the solver keeps to them within one piece, as around a crease that stops short, is only tested. (A piece is a junction, a run of crease, or a surface between creases.)
-- **Choosing anchors.** Decode with the anchors that were chosen so far, and the next one goes to the whole mesh's greatest error, or to a tie. The file lists them piece by piece, so it's the next in that piece's list. They're added only while that error is too great. This leaves out the one anchor that a free piece starts with (see NOTES.md).
+**Proved,** for any run that succeeds, with a limit on tilt or without.
+- **Reading.** The mesh has a vertex for each `v` line, a triangle for each `f` line and a crease edge for each step of an `l` line, in order and as they're written. A `#` ends a line, even in the middle of a number. That no other line hides part of the mesh is only tested.
+- **Seams.** Vertices that go in at the same place come back at exactly the same place, and no others are welded. A crease that's marked on any copies is a crease of the welded mesh.
+- **Creases.** Where creases cut off part of a mesh, you can move the vertices inside that part as you like, short of making or parting copies. The creases and the rest of the mesh still decode to exactly the same points. That's true of any layout, with junctions and closed loops.
+- **Neighbors.** A vertex on a crease is only given neighbors along creases, and none where three or more crease edges meet. Any other vertex is only given ones that it shares a triangle with. That it's given all of those, and that the solver averages it with just those, is only tested.
+- **Choosing anchors.** Each new anchor goes to a vertex with the greatest remaining error in the whole mesh, and only while that error is too great. This leaves out the starting anchors, which give a position to parts that would have none (see NOTES.md).
 - **Holding vertices.** An anchored vertex decodes to exactly its original grid point, a vertex on a crease to within half of the tolerance, and any other to within all of it.
-- **The worst tilt.** No triangle that isn't too thin tilts more than the worst that's found, and the triangle that's named tilts that much, to nine figures. The mesh that `encode` has to measure is exactly the one that `decode` returns. How a tilt and a height are worked out, that a tie goes to the earliest, and the printing are only tested.
-- **Normals.** The mesh is exactly the same with them as without. Each corner is given one from the list, and none is listed twice. However the points beyond the welded mesh's creases move, the triangles on this side keep exactly their normals, even at the creases. That they're worked out from the welded mesh, that each normal points the right way, and the printing are only tested.
+- **The worst tilt.** Leaving out those that are too thin, no triangle tilts more than the worst that's found, and the one that's named tilts that much, to nine figures. How a tilt and a height are worked out, and that a tie goes to the earliest, are only tested.
+- **Normals.** The mesh is exactly the same with them as without. Each corner is given one from the list, and none is listed twice. Where creases cut off part of a mesh, moving the points inside it changes no normal of the triangles outside, even at the creases. That each normal points the right way is only tested.
 - **Damage.** A file whose CRC-32 is wrong is never decoded. One that's forged with a correct CRC may be.
 
+Those proofs share some gaps:
+- The ones about shape are in the coder's integer grid, whose unit is a ten-thousandth of the tolerance or less. Converting to and from that grid is only checked and tested.
+- It's only tested that the coder and the normals are handed the welded mesh and its creases, that the report is handed the decoded mesh, and that the report and the normals are printed correctly.
+- A crease that stops in mid-panel cuts nothing off, so the shape and the normals may be smoothed around its tip. A crease of one edge, with both ends in mid-panel, doesn't show in the normals at all.
+
 **Checked on every run.** It's proved that neither command can skip these checks, and not that they pass.
-- Before `encode` saves a panel file, it decodes it. The triangles and creases have to be exactly the input's, and the copies, offsets and anchors exactly those that were chosen. Every vertex has to be within the tolerance, and every anchored one within a ten-thousandth of it. With a limit, every triangle has to be within it or too thin, by the measures that the report uses. These distances and angles are measured in floating point, so near a billion tolerances from zero a printed tilt's last figure may be off.
-- Before `decode` saves OBJ text, it reads it back, and has to get exactly the decoded mesh, with normals or without.
+- Before `encode` saves a panel file, it decodes it. The triangles and creases have to be exactly the input's, and the copies, offsets and anchors exactly those that were chosen. Every vertex has to be within the tolerance, and every anchored one within a ten-thousandth of it. With a limit, every triangle has to be within it or too thin, by the measures that the report uses. These distances and angles are measured in floating point, so the printed tilt of a tiny triangle may be well off if it's hundreds of millions of tolerances from zero.
+- Before `decode` saves OBJ text, it reads it back, and has to get exactly the decoded vertices, triangles and creases. Any normals in the text aren't read back.
 - Each normal, once it's rounded to six decimals, has to be the rounding of a vector of length 1.
 
 **Only tested**
