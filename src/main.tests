@@ -347,6 +347,15 @@ test "a face or a crease that ran onto another line is refused, but odd normals 
   })
 }
 
+test "a height that Windows printed as missing is refused, as nan is" with scenarios {
+  height = each("nan", "1.#QNAN0", "1.#INF00", "-1.#IND00")
+  scenarios.run(main, autostart: false, () => {
+    write_file("scan.obj", "v 0 0 50\nv 10 0 50\nv 0 10 {height}\nf 1 2 3\n")
+    expect_refusal("encode scan.obj -t 0.1 -o out", "line 3: a vertex needs three finite numbers")
+    expect read_file_bytes("out") is none
+  })
+}
+
 test "an input is never overwritten" with scenarios {
   with_fender(() => {
     expect_refusal("encode fender.obj -t 1 -o ./fender.obj", "an output would overwrite fender.obj")
