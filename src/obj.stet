@@ -117,7 +117,7 @@ fn add_line(edit parsed: Mesh, line: [u8]) {
   claim if succeeds {
     identical(
       parsed.positions.map(p => some(p)),
-      (old parsed).positions.map(p => some(p)) + positions_on(words_on(line)),
+      (old parsed).positions.map(p => some(p)) + positions_on(line),
     )
   }
 

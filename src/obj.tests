@@ -72,6 +72,47 @@ expect problem_with(each("vn 0 0 1 \\\nvn 0 1 0", "s 1\ng a b c", "vt 0 1 \\\n\n
 // These may, but it can't be told.
 expect problem_with(each("g doorf 1 2 4", "usemtl redl 1 3", "vn 0 0 1 # upf 1 2 4")) is none
 
+// Windows prints these like numbers, and rounds their letters too if it has few decimals.
+const windows_non_finite: List<Text> = [
+  "1.#QNAN0", "1.#SNAN", "1.#IND00", "1.#INF00e+000", "1.#QO", "1.#J", "1.#R", "1.$", "1.#",
+]
+
+const other_non_finite: List<Text> = [
+  "nan",
+  "NaN",
+  "nan(ind)",
+  "NaNQ",
+  "inf",
+  "Infinity",
+  "\u{221e}",
+  "1.e999",
+  "********",
+]
+
+test "however a coordinate that isn't finite is printed, and wherever it is, it's refused" {
+  var coordinates: List<Text> = ["7", "8.", "9.5"]
+  coordinates[each(0..3)] = each("", "-") + each(windows_non_finite + other_non_finite)
+  rest = each("", "\r", " 1", " 0.5 0.5 0.5", " # missed", "#missed")
+  expect problem_with("v {coordinates.join(each(" ", "\t"))}{rest}") == :bad_position
+}
+
+test "a comment, a weight or a color changes no coordinate" {
+  (z, rest) = each(
+    ("5", "#top"),
+    ("5.0", "#top"),
+    ("5.e0", "#top"),
+    ("5", "#see 1.#QNAN0"),
+    ("5.", ""),
+    ("5.", "\r"),
+    ("5.", " # whole"),
+    ("5.", "\t#1.#QNAN0"),
+    ("5.", " 1.#QNAN0"),
+    ("5", " 0.5 0.5 1.#QNAN0"),
+  )
+
+  expect parse("v 7. 8. {z}{rest}\n").positions == [vec3(7.0, 8.0, 5.0)]
+}
+
 test "a wrapped statement is refused at the line that has a word too many" {
   expect parse(each("vn 0 \\\n0\\\n1 1", "s \\\n\\\n1 1")) fails BadLine {
     number: 3,

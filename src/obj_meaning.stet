@@ -14,7 +14,7 @@ spec fn ends(crease: Edge) -> (Int, Int) { (crease.low, crease.high) }
 
 spec fn positions_in(lines: [List<u8>]) -> [Position?] {
   line = lines.last() else return []
-  positions_in(lines[..lines.size - 1]) + positions_on(words_on(line))
+  positions_in(lines[..lines.size - 1]) + positions_on(line)
 }
 
 spec fn triangles_in(lines: [List<u8>]) -> [(Int, Int, Int)] {
@@ -31,14 +31,23 @@ spec fn creases_in(lines: [List<u8>]) -> [(Int, Int)] {
 
 spec fn words_on(line: [u8]) -> [List<u8>] { line.cut('#').0.word_list() }
 
-spec fn positions_on(words: [List<u8>]) -> [Position?] {
+// A `#` straight after a point is inside a word, so the part before it isn't a word of its own.
+spec fn whole_word_count(line: [u8]) -> Int {
+  (before, after) = line.cut('#')
+  words_on(line).size - if after is not none and before.last() == '.' { 1 } else { 0 }
+}
+
+// A vertex has no position unless its coordinates are three whole words that name finite numbers.
+spec fn positions_on(line: [u8]) -> [Position?] {
+  words = words_on(line)
   if words.size == 0 or words[0] != "v" { return [] }
-  if words.size < 4 { return [none] }
+  if whole_word_count(line) < 4 { return [none] }
   [position_named(words[1], words[2], words[3])]
 }
 
 fn position_named(x: [u8], y: [u8], z: [u8]) -> Position? {
-  vec3(try x.to_float(), try y.to_float(), try z.to_float())
+  position = vec3(try x.to_float(), try y.to_float(), try z.to_float())
+  if position.is_finite() { position } else { none }
 }
 
 // A face of any size is a fan of triangles, so a reader can't pass by dropping a fourth corner.
