@@ -17,12 +17,14 @@
 10. The worst tilt that's reported is true of the mesh that I decode.
 11. With `--normals`, I get the same vertices, triangles and `l` lines as without it.
 12. Every corner names a normal that's in the file, and that has length 1, to the decimals printed.
+13. A coordinate that isn't a finite number is never taken for one.
 
 ## Other rules
 - Each edge of an `l` line is a crease. Smoothing groups, stored normals and sharp angles mark nothing.
 - Plain rounding is compared at the same tolerance, and not at the same file size.
 - Only positions, triangles and creases are kept. Normals, textures, colors and groups are dropped. Creases come back in order, as an `l` line for each edge.
 - A face that isn't a triangle, a crease that isn't a triangle's edge, an index of a vertex further down the file, and a file with no triangles are all refused.
+- A vertex is refused if one of its three coordinates has a `#` straight after a point, as in `1.#QNAN0`, whatever follows. Any other `#` starts a comment, as in `v 0 10 5#top`, or in a weight, a color or a `vn` line.
 - A line that may hide a vertex, a face or a crease is refused too: one with a carriage return in the middle, a vertex that's followed by anything but numbers, a corner with anything but indexes and slashes, a zero byte, no keyword, or a garbled one such as `F`, `f1`, `fo` or an `f` after a stray byte-order mark.
 - So is a `vn` or `vt` line with more than three words after its keyword, and an `s` line with more than one, whatever the words are. A comment or a continuing backslash isn't counted. The words on the lines that continue it are, unless one begins with `v`, `f`, `l`, `vn`, `vt` or `s`, which always starts a new statement. That's so even if it continues a list of names.
 - A `v`, `f` or `l` line that's continued with a backslash is refused, and so are `surf` and `call`. Other statements may be continued.

@@ -68,7 +68,7 @@ It works on any panel file. But one from before meshes were welded doesn't say w
 ## What's proved, checked and tested
 
 **Proved,** for any run that succeeds, with a limit on tilt or without.
-- **Reading.** The mesh has a vertex for each `v` line, a triangle for each `f` line and a crease edge for each step of an `l` line, in order and as they're written. A `#` ends a line, even in the middle of a number. That no other line hides part of the mesh is only tested.
+- **Reading.** The mesh has a vertex for each `v` line, a triangle for each `f` line and a crease edge for each step of an `l` line, in order and as they're written. Each coordinate is a finite number, and isn't just the `1.` of a word such as `1.#QNAN0`, which is how Windows prints a missed one. Any other `#` starts a comment, even in the middle of a word. That no other line hides part of the mesh is only tested.
 - **Seams.** Vertices that go in at the same place come back at exactly the same place, and no others are welded. A crease that's marked on any copies is a crease of the welded mesh.
 - **Creases.** Where creases cut off part of a mesh, you can move the vertices inside that part as you like, short of making or parting copies. The creases and the rest of the mesh still decode to exactly the same points. That's true of any layout, with junctions and closed loops.
 - **Neighbors.** A vertex on a crease is only given neighbors along creases, and none where three or more crease edges meet. Any other vertex is only given ones that it shares a triangle with. That it's given all of those, and that the solver averages it with just those, is only tested.

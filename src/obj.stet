@@ -136,7 +136,8 @@ fn add_line(edit parsed: Mesh, line: [u8]) {
   keyword = words.first() else return
   vertex_count = parsed.positions.size
   if keyword == "v" {
-    parsed.positions.push(parse_position(words[1..]) else fail Problem.bad_position)
+    whole_words = if is_cut_at_point(line) { words[..words.size - 1] } else { words[..] }
+    parsed.positions.push(parse_position(whole_words) else fail Problem.bad_position)
 
     // A weight or a color may follow the coordinates.
     if not words[4..].all(is_number) { fail Problem.joined_lines }
@@ -154,8 +155,14 @@ fn is_number(word: [u8]) -> Bool {
   word.to_float() is not none or word.to_inf_or_nan() is not none
 }
 
+// Windows prints a NaN or an infinity as 1.#QNAN0 or 1.#INF00, which isn't a 1 and a comment.
+fn is_cut_at_point(line: [u8]) -> Bool {
+  (statement, comment) = line.cut('#')
+  comment is not none and statement.last() == '.'
+}
+
 fn parse_position(words: [[u8]]) -> Position? {
-  [x, y, z, ..] = words else return none
+  [_, x, y, z, ..] = words else return none
   vec3(try parse_coordinate(x), try parse_coordinate(y), try parse_coordinate(z))
 }
 
