@@ -379,6 +379,25 @@ test "a picture is written if it's asked for, but not over the panel file" with 
   })
 }
 
+const keep_mesh = "v 0 0 50\nv 10.37 0 51. # a whole number\nv 0 10.41 52.6#top\n"
+  + "v 10.2 10.9 54.3 0.5 0.5 1.#QNAN0\nvn 0 0 1.#QNAN0\nf 1 2 3\nf 2 4 3\n"
+
+test "a precise panel file outlasts a command that names it as both outputs" with scenarios {
+  decoded = "v 0 0 50\nv 10.369766 -0.000026 50.999731\nv -0.000538 10.410214 52.600243\n"
+    + "v 10.199039 10.900479 54.299775\nf 1 2 3\nf 2 4 3\n"
+  scenarios.run(main, autostart: false, () => {
+    write_file("keep.obj", keep_mesh)
+    encoded = run_command("encode keep.obj -t 0.01 -o keep.sbp")
+    expect encoded.exit_code == 0 and encoded.stderr.starts_with("4 vertices, 2 triangles")
+    expect_refusal(
+      "encode keep.obj -t 1 -o keep.sbp -p ./keep.sbp",
+      "an output would overwrite keep.sbp",
+    )
+    expect run_command("decode keep.sbp -o back.obj") == CommandResult {}
+    expect read_file("back.obj") == decoded
+  })
+}
+
 test "whatever fails, the output is the old file or the new one" with scenarios {
   with_fender(() => {
     write_file("one.obj", "v 0 0 0\nv 1 0 0\nv 0 1 0\nf 1 2 3\n")
