@@ -64,6 +64,14 @@ fn encode(input: Path, out: Path, tolerance: Tolerance, max_tilt: MaxTilt?, pict
       })
   }
 
+  // Nothing is saved until each two of the files have been found to be different.
+  claim before io.save(_, _, _) {
+    io.is_same_file(input, out) returned false
+      and if picture is some(path) {
+        io.is_same_file(input, path) returned false and io.is_same_file(out, path) returned false
+      }
+  }
+
   keep_apart(input, out)
   if picture is some(path) { keep_apart(input, path) }
 
@@ -93,6 +101,9 @@ fn decode(input: Path, out: Path, with_normals: Bool) {
       from == input and obj.parse(text) == codec.decode(panel)
     }
   }
+
+  // The panel file is never saved over.
+  claim before io.save(path, _, _) { io.is_same_file(input, path) returned false }
 
   keep_apart(input, out)
   if with_normals {

@@ -1,6 +1,8 @@
 // These tests run the real main on a simulated machine.
+import file_details
 import server/scenarios {
-  CommandResult, check_all_or_nothing, read_file, read_file_bytes, run_command, write_file,
+  CommandResult, check_all_or_nothing, main_host, read_file, read_file_bytes, run_command,
+  write_file,
 }
 import vectors { vec3 }
 import ./fixtures { loosened, slowly_welded }
@@ -395,6 +397,30 @@ test "a precise panel file outlasts a command that names it as both outputs" wit
     )
     expect run_command("decode keep.sbp -o back.obj") == CommandResult {}
     expect read_file("back.obj") == decoded
+  })
+}
+
+test "whichever two of a command's files are one, by any names, it's refused and nothing changes"
+    with scenarios {
+  first = each("keep", "soft", "hard")
+  second = each("keep", "./keep", "/here/keep", "folder/../keep", "soft", "hard", "top/keep")
+  command = each(
+    "encode {first} -t 1 -o {second}",
+    "encode {first} -t 1 -o other -p {second}",
+    "encode {first} -t 1 -o {second} -p other",
+    "encode in.obj -t 1 -o {first} -p {second}",
+    "decode {first} -o {second}",
+  )
+
+  scenarios.run(main, autostart: false, () => {
+    for name in ["in.obj", "keep", "other", "folder/other"] { write_file(name, thin_mesh) }
+    file_details.make_symlink("keep", "soft")
+    file_details.make_symlink(".", "top")
+    file_details.make_hard_link("keep", "hard")
+
+    before = main_host().edit_disk(disk => copy disk.files)
+    expect_refusal(command, "an output would overwrite {first}")
+    expect main_host().edit_disk(disk => copy disk.files) == before
   })
 }
 
