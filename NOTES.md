@@ -18,6 +18,7 @@
 11. With `--normals`, I get the same vertices, triangles and `l` lines as without it.
 12. Every corner names a normal that's in the file, and that has length 1, to the decimals printed.
 13. A coordinate that isn't a finite number is never taken for one.
+14. A command that's refused because one of its files would overwrite another leaves my existing files as they were.
 
 ## Other rules
 - Each edge of an `l` line is a crease. Smoothing groups, stored normals and sharp angles mark nothing.
@@ -49,5 +50,6 @@
 - For normals, a sum or an area is nothing only if it's exactly zero, in the decimals that `decode` prints.
 - `decode` refuses a forged file with a crease that isn't a triangle's edge.
 - `decode` has no limit on memory, so a small forged file can take gigabytes before it's refused.
-- Outputs replace existing files, whole or not at all, but never the input or each other. The panel file is saved before the picture.
+- Outputs replace existing files, whole or not at all, but never the input or each other, whatever paths, symbolic links or hard links name them. If both outputs name a file that doesn't exist yet, the command is refused, but leaves the new panel file there.
+- The panel file is saved before the picture.
 - The exit code is 2 for a wrong command line, and 1 for bad input, a limit on tilt that can't be met, or a file that can't be read or written.

@@ -73,7 +73,10 @@ fn encode(input: Path, out: Path, tolerance: Tolerance, max_tilt: MaxTilt?, pict
   }
 
   keep_apart(input, out)
-  if picture is some(path) { keep_apart(input, path) }
+  if picture is some(path) {
+    keep_apart(input, path)
+    keep_apart(out, path)
+  }
 
   text = io.read(input)
   original = obj.parse(text)
@@ -84,7 +87,7 @@ fn encode(input: Path, out: Path, tolerance: Tolerance, max_tilt: MaxTilt?, pict
 
   rounded = plain_rounding.apply(original, tolerance)
   if picture is some(path) {
-    keep_apart(out, path)  // This can only be told once the panel file exists.
+    keep_apart(out, path)  // If the panel file is new, this couldn't be told until now.
     io.save(path, comparison.draw(original, rounded, encoded.decoded).to_png())
   }
 
