@@ -424,6 +424,20 @@ test "whichever two of a command's files are one, by any names, it's refused and
   })
 }
 
+test "however else the picture fails to be written, the new panel file is left" with scenarios {
+  picture = each("folder", "missing/a.png", "in.obj/a.png", "circle", "locked.png", "a".repeat(300))
+  scenarios.run(main, autostart: false, () => {
+    for name in ["in.obj", "out.sbp", "folder/other"] { write_file(name, thin_mesh) }
+    file_details.make_symlink("circle", "circle")
+    main_host().edit_disk(disk => disk.denied.push("locked.png"))
+
+    failed = run_command("encode in.obj -t 0.1 -o out.sbp -p {picture}")
+    expect failed.exit_code == 1 and failed.stderr.starts_with("panel: \"{picture[..6]}")
+    expect run_command("encode in.obj -t 0.1 -o alone.sbp").exit_code == 0
+    expect read_file_bytes("out.sbp") == read_file_bytes("alone.sbp")
+  })
+}
+
 test "whatever fails, the output is the old file or the new one" with scenarios {
   with_fender(() => {
     write_file("one.obj", "v 0 0 0\nv 1 0 0\nv 0 1 0\nf 1 2 3\n")
