@@ -51,5 +51,5 @@
 - `decode` refuses a forged file with a crease that isn't a triangle's edge.
 - `decode` has no limit on memory, so a small forged file can take gigabytes before it's refused.
 - Outputs replace existing files, whole or not at all, but never the input or each other, whatever paths, symbolic links or hard links name them. If both outputs name a file that doesn't exist yet, the command is refused, but leaves the new panel file there.
-- The panel file is saved before the picture.
+- The panel file is saved before the picture, so any other failure to write the picture leaves the new panel file.
 - The exit code is 2 for a wrong command line, and 1 for bad input, a limit on tilt that can't be met, or a file that can't be read or written.

@@ -64,18 +64,20 @@ fn encode(input: Path, out: Path, tolerance: Tolerance, max_tilt: MaxTilt?, pict
       })
   }
 
-  // Nothing is saved until each two of the files have been found to be different.
+  // Nothing is saved until each two of the files have been found to be different. If the picture's
+  // path can't be followed, only the panel file is saved.
   claim before io.save(_, _, _) {
     io.is_same_file(input, out) returned false
-      and if picture is some(path) {
-        io.is_same_file(input, path) returned false and io.is_same_file(out, path) returned false
+      and if picture is some(png) {
+        (io.is_same_file(input, png) returned false and io.is_same_file(out, png) returned false)
+          or (not io.save called and io.is_same_file(_, png) failed)
       }
   }
 
   keep_apart(input, out)
   if picture is some(path) {
-    keep_apart(input, path)
-    keep_apart(out, path)
+    // A path that can't be followed reaches no file. It fails again once the panel file is saved.
+    keep_picture_apart(input, out, path) catch io.Error { reason: :denied | :invalid, .. } {}
   }
 
   text = io.read(input)
@@ -87,7 +89,7 @@ fn encode(input: Path, out: Path, tolerance: Tolerance, max_tilt: MaxTilt?, pict
 
   rounded = plain_rounding.apply(original, tolerance)
   if picture is some(path) {
-    keep_apart(out, path)  // If the panel file is new, this couldn't be told until now.
+    keep_picture_apart(input, out, path)  // A panel file that's new can only be matched now.
     io.save(path, comparison.draw(original, rounded, encoded.decoded).to_png())
   }
 
@@ -119,6 +121,11 @@ fn decode(input: Path, out: Path, with_normals: Bool) {
 
 fn keep_apart(kept: Path, out: Path) {
   if io.is_same_file(kept, out) { fail error.other("an output would overwrite {kept}") }
+}
+
+fn keep_picture_apart(input: Path, out: Path, picture: Path) {
+  keep_apart(input, picture)
+  keep_apart(out, picture)
 }
 
 fn run(command: Command) {
