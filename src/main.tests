@@ -358,6 +358,26 @@ test "a height that Windows printed as missing is refused, as nan is" with scena
   })
 }
 
+const cut_warning = "warning: no final line break, so the input may be cut short"
+
+// Its last face lost the second digit of `f 7 12 11`.
+const cut_mesh = "v 0 0 0\nv 10 0 0\nv 20 0 0\nv 30 0 0\nv 0 10 0\nv 10 10 1\nv 20 10 2\n"
+  + "v 30 10 3\nv 0 20 0\nv 10 20 2\nv 20 20 4\nv 30 20 6\n"
+  + "f 1 2 6\nf 1 6 5\nf 2 3 7\nf 2 7 6\nf 3 4 8\nf 3 8 7\nf 5 6 10\nf 5 10 9\n"
+  + "f 6 7 11\nf 6 11 10\nf 7 8 12\nf 7 12 1"
+
+test "a file with no final line break is encoded as if it had one, with a warning" with scenarios {
+  scenarios.run(main, autostart: false, () => {
+    write_file("cut.obj", cut_mesh)
+    write_file("ended.obj", cut_mesh + "\n")
+    cut = run_command("encode cut.obj -t 0.1 -o cut.sbp")
+    ended = run_command("encode ended.obj -t 0.1 -o ended.sbp")
+    expect cut.exit_code == 0 and cut.stdout == ""
+    expect read_file_bytes("cut.sbp") == read_file_bytes("ended.sbp")
+    expect cut.stderr.lines()[2..] == "{ended.stderr}{cut_warning}\n".lines()[2..]
+  })
+}
+
 test "an input is never overwritten" with scenarios {
   with_fender(() => {
     expect_refusal("encode fender.obj -t 1 -o ./fender.obj", "an output would overwrite fender.obj")
