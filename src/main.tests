@@ -378,6 +378,25 @@ test "a file with no final line break is encoded as if it had one, with a warnin
   })
 }
 
+test "wherever a file is cut, it's refused, or warned of, or has lost only whole lines"
+    with scenarios {
+  last_lines = "f 7 12 11\nl 6 11 10\nf 1/1 1/1 -12/1 # thin\nv 1.25 2.5 3.75e1\n"
+  ending = last_lines.replace("\n", each("\n", "\r\n"))
+  scenarios.run(main, autostart: false, () => {
+    for kept in 0..=ending.size {
+      write_file("cut.obj", "{cut_mesh}\n{ending[..kept]}")
+      encoded = run_command("encode cut.obj -t 0.1 -o cut.sbp")
+      if kept == 0 or ending[kept - 1] == '\n' {
+        expect encoded.exit_code == 0 and not encoded.stderr.contains("warning")
+      } else if encoded.exit_code == 0 {
+        expect encoded.stderr.ends_with("\n{cut_warning}\n")
+      } else {
+        expect encoded.exit_code == 1 and encoded.stderr.starts_with("panel: line ")
+      }
+    }
+  })
+}
+
 test "an input is never overwritten" with scenarios {
   with_fender(() => {
     expect_refusal("encode fender.obj -t 1 -o ./fender.obj", "an output would overwrite fender.obj")
