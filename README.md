@@ -26,6 +26,10 @@ Vertices whose three coordinates read as equal numbers are copies of one point, 
 
 If a line break is lost, so that a face or a crease runs onto a `vn`, `vt` or `s` line and gives it too many words, the file is refused. After a name or a comment, as in `g doorf 1 3 4`, a lost face can't be told from text, so it's passed over without a word. So is one after any other keyword that isn't read, or one that leaves few enough words, as in `vt 0l 1 3`.
 
+A file that's cut short in its last line may still be valid, with a wrong triangle or vertex. So if the input's last byte isn't a line feed, it's encoded as usual, and the report ends with this warning. **A cut between lines can't be seen.**
+
+    warning: no final line break, so the input may be cut short
+
 An evenly spaced mesh like the sample takes 2 or 3 bits per vertex. An uneven one like a scan takes about 35, and more if its triangles are in no order. Copies add little: the sample takes 5,196 bytes as loose triangles, and a copy along a seam between patches takes about a byte. On four cores, meshes of 30,000 to 100,000 vertices took 1 to 10 seconds to encode, and those of a million took 30 to 90 seconds and 800 MB. Decoding takes about a third as long.
 
 ## Limiting tilt

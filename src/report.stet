@@ -4,10 +4,11 @@ import ./mesh { Mesh }
 import ./normals { mean_tilt }
 import ./tilt { Worst }
 
-// A triangle is too thin if its least height is under `thin_below`.
+// `input` is the text that `original` was read from. A triangle is too thin if its least height is
+// under `thin_below`.
 pub fn describe(
   original: Mesh,
-  input_size: Size,
+  input: [u8],
   encoded: Encoded,
   rounded: Mesh,
   thin_below: F64,
@@ -15,7 +16,7 @@ pub fn describe(
   vertices = original.positions.size.with_noun("vertex", "vertices")
   triangles = original.triangles.size.with_noun("triangle")
   creases = original.creases.size.with_noun("crease edge")
-  sizes = "{input_size.with_commas()} bytes in, {encoded.bytes.size.with_commas()} out"
+  sizes = "{input.size.with_commas()} bytes in, {encoded.bytes.size.with_commas()} out"
   bits = 8.0 * F64(encoded.bytes.size) / F64(original.positions.size)
 
   "{vertices}, {triangles}, {creases}\n"
@@ -24,6 +25,7 @@ pub fn describe(
     + "smooth coder:   {describe_change(original, encoded.decoded)}"
     + worst_tilt_line(original, rounded, encoded.decoded, thin_below)
     + too_thin_line(original, thin_below)
+    + cut_short_line(input)
 }
 
 fn worst_tilt_line(original: Mesh, rounded: Mesh, decoded: Mesh, thin_below: F64) -> Text {
@@ -41,6 +43,12 @@ fn too_thin_line(original: Mesh, thin_below: F64) -> Text {
   first = are_thin.find(true) else return ""
   count = are_thin.count(is_thin => is_thin)
   "\ntoo thin: {count.with_noun("triangle")}, starting at triangle {first + 1}"
+}
+
+// What's left of a line that was cut may still be valid, and some whole files end this way too.
+fn cut_short_line(input: [u8]) -> Str {
+  if input.ends_with("\n") { return "" }
+  "\nwarning: no final line break, so the input may be cut short"
 }
 
 fn describe_change(original: Mesh, changed: Mesh) -> Text {
