@@ -1,5 +1,7 @@
 import random
 import vectors { vec3 }
+import ./fixtures { leaning_doors, shut_door, upright_doors }
+import ./obj
 import ./sample
 
 test "each mesh is drawn in its own column" {
@@ -46,4 +48,22 @@ test "the picture shows the surface, however its triangles are wound, repeated o
   }
 
   expect picture_of(untidy) == picture_of(tidy)
+}
+
+// Returns the part of a picture, below its headings, that isn't background.
+fn share_covered(drawn: Picture) -> F64 {
+  below = drawn.pixels[heading_height * drawn.width..]
+  F64(below.count(shade => shade != background)) / F64(below.size)
+}
+
+test "a left and right pair of doors fills the picture, whether they're upright or lean in" {
+  pair = obj.parse(each(upright_doors, leaning_doors))
+  expect share_covered(picture_of(pair)) > 0.8
+}
+
+test "a closed door's picture shows its skin" {
+  door = obj.parse(shut_door)
+  var dented = copy door
+  dented.positions[4].x += 5.0
+  expect draw(door, dented, door) != picture_of(door)
 }

@@ -21,6 +21,19 @@ pub fn creased_dome(cells: Size, seed: Int = 1) -> Mesh {
   Mesh { ..uneven_dome(cells, seed), creases: sample.row_edges(cells, cells / 2) }
 }
 
+// Two flat doors that face outward, as OBJ text.
+pub const upright_doors = "v 0 0 800\nv 1000 0 800\nv 1000 600 800\nv 0 600 800\n"
+  + "v 0 0 -800\nv 1000 0 -800\nv 1000 600 -800\nv 0 600 -800\n"
+  + "f 1 2 3\nf 1 3 4\nf 5 7 6\nf 5 8 7\n"
+
+pub const leaning_doors = "v 0 800 0\nv 1000 800 0\nv 1000 600 600\nv 0 600 600\n"
+  + "v 0 -800 0\nv 1000 -800 0\nv 1000 -600 600\nv 0 -600 600\n"
+  + "f 1 3 2\nf 1 4 3\nf 5 6 7\nf 5 7 8\n"
+
+// A flat inner panel, and a skin that bulges to its last vertex.
+pub const shut_door = "v 0 0 0\nv 0 1000 0\nv 0 1000 600\nv 0 0 600\nv -40 500 300\n"
+  + "f 1 2 3\nf 1 3 4\nf 2 1 5\nf 3 2 5\nf 4 3 5\nf 1 4 5\nl 1 2 3 4 1\n"
+
 // Ways to lay creases on a sheet. The last four cut nothing off.
 pub type Layout = across | hem | tee | cross | ring | spoked_ring | plain | rim | half | stub
 
