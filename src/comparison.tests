@@ -67,3 +67,48 @@ test "a closed door's picture shows its skin" {
   dented.positions[4].x += 5.0
   expect draw(door, dented, door) != picture_of(door)
 }
+
+// Returns a crowned panel and its mirror image, which are `gap` from the middle and face away from
+// it. Each has its own ripples, as a share of the crown. `turns` chooses the axis that they face
+// along.
+fn mirrored_pair(gap: F64, lean: F64, turns: Size, ripples: (F64, F64)) -> Mesh {
+  var pair = Mesh { positions: [], triangles: [] }
+  for (side, ripple) in [(1.0, ripples.0), (-1.0, ripples.1)] {
+    panel = sample.sheet(18, 2, (x, y) => {
+      crown = 2.0 * x * (1.0 - x) * y * (1.0 - y) * (1.0 + ripple * (50.0 * x).sin())
+      place = [9.0 * x, y, side * (gap + lean * y + crown)]
+      vec3(place[turns], place[(turns + 1) % 3], place[(turns + 2) % 3])
+    })
+
+    first = u32(pair.positions.size)
+    pair.positions.extend(panel.positions)
+    for [a, b, c] in panel.triangles {
+      corners = if side > 0.0 { [a, b, c] } else { [a, c, b] }
+      pair.triangles.push([first + corners[0], first + corners[1], first + corners[2]])
+    }
+  }
+
+  Mesh { ..pair, creases: sample.row_edges(18, 0) + sample.row_edges(18, 2) }
+}
+
+// Counts the pixels of a column that have turned from light to dark or back, against the first.
+fn pixels_flipped(drawn: Picture, column: Size) -> Int {
+  drawn.pixels[heading_height * drawn.width..].chunks(drawn.width).list().sum(row => {
+    changed = row[column * picture_width..]
+    List.filled_by(picture_width, x => Int((row[x] < 128) != (changed[x] < 128))).sum()
+  })
+}
+
+// With no gap they make a closed shell. A gap of 19 is the eye's distance from a lone panel. A
+// panel takes up some 80,000 pixels of a column, in its two rows.
+test "ripples show on both of two panels that face apart, along any axis and at any distance" {
+  (gap, lean) = each((0.0, 0.0), (0.2, 0.0), (3.0, -0.4), (19.0, 0.0), (500.0, 0.4))
+  turns = each(0..3)
+  drawn = draw(
+    mirrored_pair(gap, lean, turns, (0.0, 0.0)),
+    mirrored_pair(gap, lean, turns, (0.3, 0.0)),
+    mirrored_pair(gap, lean, turns, (0.0, 0.3)),
+  )
+
+  for column in [1, 2] { expect pixels_flipped(drawn, column) > 10_000 }
+}
