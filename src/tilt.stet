@@ -8,11 +8,11 @@ pub type MaxTilt = F64 where 0.01 <= it <= 45.0, "has to be an angle from 0.01 t
 
 // Figures that are equal on paper can differ in their last bits. One that's at least this much of
 // another counts as equal to it.
-const all_but_rounding = 1.0 - 1e-9
+pub const all_but_rounding = 1.0 - 1e-9
 
 pub type Corners = [Position; 3]
 
-fn corners_in(surface: Mesh, triangle: Triangle) -> Corners {
+pub fn corners_in(surface: Mesh, triangle: Triangle) -> Corners {
   [a, b, c] = triangle
   [surface.positions[a], surface.positions[b], surface.positions[c]]
 }
@@ -33,7 +33,7 @@ pub fn between(was: Corners, now: Corners) -> F64 {
 }
 
 // Corners that are in line on paper may not quite be as floats, and would then face any way at all.
-fn has_collapsed(corners: Corners) -> Bool {
+pub fn has_collapsed(corners: Corners) -> Bool {
   [a, b, c] = corners
   least_height(corners) <= 4.0 * F64.epsilon() * max(a.length(), max(b.length(), c.length()))
 }
