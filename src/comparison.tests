@@ -112,3 +112,15 @@ test "ripples show on both of two panels that face apart, along any axis and at 
 
   for column in [1, 2] { expect pixels_flipped(drawn, column) > 10_000 }
 }
+
+fn rows_of(surface: Mesh) -> List<u8> {
+  drawn = picture_of(surface)
+  copy drawn.pixels[heading_height * drawn.width..]
+}
+
+test "a pair of flat panels gets the two rows of the one at the positive end, and then the other's" {
+  upper = "v 0 0 40\nv 8 0 40\nv 8 1 40\nv 0 1 40\nf -4 -3 -2\nf -4 -2 -1\n"
+  lower = "v 0 0 -40\nv 8 0 -40\nv 8 1 -40\nv 0 1 -40\nf -4 -2 -3\nf -4 -1 -2\n"
+  pair = obj.parse(each(upper + lower, lower + upper))
+  expect rows_of(pair) == rows_of(obj.parse(upper)) + rows_of(obj.parse(lower))
+}

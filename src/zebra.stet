@@ -1,8 +1,9 @@
 // Draws a mesh as a mirror inside a tunnel of light and dark stripes, as designers inspect panels.
 import vectors { Vec3, vec3 }
 import ./mesh { Mesh, Position }
-import ./normals { Direction, area_normal }
+import ./normals { Direction }
 import ./picture { Picture }
+import ./viewpoint { Viewpoint }
 
 pub const picture_width = 640
 const margin = 16
@@ -28,34 +29,43 @@ fn Axes.turn(self, v: Vec3<F64>) -> Vec3<F64> { vec3(v.dot(@right), v.dot(@down)
 // A parallel projection. `scale` is in pixels for each of the mesh's units.
 pub type View { axes: Axes, center: Position, scale: F64, pub readonly height: Size }
 
-// Returns the view that faces a mesh, lays it on its long side, and fits it in the picture.
-pub fn View.new(surface: Mesh) -> View {
+// Returns one view for each direction that a mesh is seen from. Opposite views have one scale.
+pub fn views_of(surface: Mesh, viewpoint: Viewpoint) -> List<View> {
+  match viewpoint {
+    :in_front(direction) => [View(surface, direction, :middle)]
+
+    // A pair of panels may be so far apart that an eye measured from their middle is between them.
+    :both_ends(axis) => [
+      View(surface, axis.direction, :nearest_point),
+      View(surface, -axis.direction, :nearest_point),
+    ]
+  }
+}
+
+// The part of a mesh that `eye_distance` is measured from.
+type EyeFrom = middle | nearest_point
+
+// Returns the view from a direction that lays a mesh on its long side, and fits it in the picture.
+fn View.new(surface: Mesh, nearer: Direction, eye_from: EyeFrom) -> View {
   require not surface.triangles.is_empty()
 
-  axes = facing_axes(surface)
+  axes = facing_axes(surface, nearer)
   (low, high) = bounds(surface, position => axes.turn(position))
   size = high - low
   longest = max(size.x, size.y)
   scale = if longest > 0.0 { F64(picture_width - 2 * margin) / longest } else { 1.0 }
   height = (size.y * scale).to_int_clamped(0, picture_width) + 2 * margin
-  View { axes, center: (low + high) / 2, scale, height }
+  var center = (low + high) / 2
+  if eye_from == :nearest_point { center.z = high.z }
+  View { axes, center, scale, height }
 }
 
-fn facing_axes(surface: Mesh) -> Axes {
+fn facing_axes(surface: Mesh, nearer: Direction) -> Axes {
   (low, high) = bounds(surface, position => position)
   by_length = [vec3(0.0, 0.0, 1.0), vec3(0.0, 1.0, 0.0), vec3(1.0, 0.0, 0.0)].sorted_by(
     axis => axis.dot(high - low)
   )
 
-  var facing = vec3(0.0, 0.0, 0.0), area = 0.0
-  for triangle in surface.triangles {
-    normal = area_normal(surface, triangle)
-    facing += normal
-    area += normal.length()
-  }
-
-  // The normals of a closed surface cancel out, so that's seen along its shortest axis.
-  nearer = if facing.length() > area / 4.0 { facing / facing.length() } else { by_length[0] }
   along = if by_length[2].dot(nearer).abs() < 0.9 { by_length[2] } else { by_length[1] }
   down = along.cross(nearer).normalize_or_zero()
   Axes { right: nearer.cross(down), down, nearer }

@@ -5,8 +5,10 @@ fn plate(place: fn(F64, F64) -> Position) -> Mesh {
   sample.sheet(4, 1, (x, y) => place(8.0 * x, y))
 }
 
+fn first_view(surface: Mesh) -> View { views_of(surface, Viewpoint(surface))[0] }
+
 fn picture_of(surface: Mesh, stripes: Stripes = :crosswise) -> Picture {
-  View(surface).draw(surface, corner_normals(surface), stripes)
+  first_view(surface).draw(surface, corner_normals(surface), stripes)
 }
 
 // Counts the changes between light and dark along the picture's middle row.
@@ -37,7 +39,7 @@ test "a curved mirror shows more stripes" {
 test "a nearer surface hides one behind it, whichever is drawn first" {
   var both = plate((x, y) => vec3(x, y, 0.0))
   both.positions.extend([vec3(3.0, 0.3, -0.1), vec3(5.0, 0.3, -0.3), vec3(4.0, 0.7, -0.2)])
-  view = View(both)
+  view = first_view(both)
   alone = view.draw(both, corner_normals(both), :crosswise)
   both.triangles.insert(each(0, 8), [10, 11, 12])
   expect view.draw(both, corner_normals(both), :crosswise) == alone
