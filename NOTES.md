@@ -45,6 +45,9 @@
 - For the limit and the worst tilts, a triangle has collapsed if its corners are in line as nearly as floats can tell. For the means, it has to have no area at all as floats.
 - The report leaves out the worst tilts if every triangle is too thin, and the count of thin ones if none is. The means count thin triangles too.
 - In the picture, triangles that are repeated or wound the wrong way leave no mark. An edge that three or more triangles share is drawn sharp.
+- In choosing the picture's view, areas that agree to nine figures are a tie, and a sum that's as close to half isn't more than half. A triangle that has collapsed has no area, and a mesh with no area is seen from both ends of z.
+- From both ends, the mesh is turned over about its long side, so the last two rows are upside down beside the first two. The eye is as far from the mesh's nearest point as it is from a one-sided mesh's middle.
+- The report's line about the picture comes after those about tilt, and only if a picture was asked for.
 - A normal is shared by the triangles that can be reached from each other by going around its point, from one to the next across a shared edge. So it may be smoothed around the end of a crease, or of an edge that three triangles share, where that stops in the middle of a panel.
 - A triangle that has the same point twice isn't counted among those that share an edge. One whose three points are in line is, and is smoothed through.
 - For normals, a sum or an area is nothing only if it's exactly zero, in the decimals that `decode` prints.

@@ -32,6 +32,18 @@ A file that's cut short in its last line may still be valid, with a wrong triang
 
 An evenly spaced mesh like the sample takes 2 or 3 bits per vertex. An uneven one like a scan takes about 35, and more if its triangles are in no order. Copies add little: the sample takes 5,196 bytes as loose triangles, and a copy along a seam between patches takes about a byte. On four cores, meshes of 30,000 to 100,000 vertices took 1 to 10 seconds to encode, and those of a million took 30 to 90 seconds and 800 MB. Decoding takes about a third as long.
 
+## Where the picture is seen from
+
+The view goes by your original's triangles as the picture has them: welded, wound alike and without repeats.
+
+1. For each of the x, y and z axes, the triangles' areas as seen along it are added up, hidden or not, whichever way they face. The best axis has the most. A tie goes to z, and then y.
+2. The ways that the triangles face are added up, weighted by area. If that sum's length is more than half of the best axis's total, the mesh is seen from where the sum points. The picture has two rows, one for each direction of stripes.
+3. Otherwise it's seen from both ends of the best axis, as a closed door or a left and right pair usually is. The picture has four rows at one scale: the two directions of stripes from the positive end, and then the two from the negative end. The report then adds a line like this:
+
+       picture: from +z, then from -z
+
+**What's hidden or edge-on from there isn't shown.** To see such a panel, encode it by itself.
+
 ## Limiting tilt
 
     ./panel encode fender.obj --tolerance 0.2 --max-tilt 0.1 -o fender.sbp
@@ -117,4 +129,4 @@ Those proofs share some gaps:
 | codec, triangle_stream, copy_stream, piece_stream, range_coder | the file format |
 | geometry_promises, shading_promises | the claims about a whole mesh's creases, anchors and normals |
 | obj_meaning, piece_rules, fit_rules, geometry_rules | the terms and lemmas that claims use |
-| comparison, zebra, normals, winding, plain_rounding, picture | the reflection pictures. normals and winding also find the triangles that share a normal, for shading |
+| comparison, viewpoint, zebra, normals, winding, plain_rounding, picture | the reflection pictures. normals and winding also find the triangles that share a normal, for shading |

@@ -10,13 +10,16 @@ import ./zebra { Stripes, View, background, picture_width, views_of }
 
 const heading_height = 2 * letter_height
 
+pub data Comparison { picture: Picture, viewpoint: Viewpoint }
+
 // All three are welded as the original is, have the same triangles and are seen from the same
 // places, so any difference in their stripes is one of shape.
-pub fn draw(original: Mesh, rounded: Mesh, decoded: Mesh) -> Picture {
+pub fn draw(original: Mesh, rounded: Mesh, decoded: Mesh) -> Comparison {
   welding = Welding(original.positions)
   triangles = wind_alike(welding.weld_triangles(original.triangles))
   welded = Mesh { ..welding.weld(original), triangles }
-  views = views_of(welded, Viewpoint(welded))
+  viewpoint = Viewpoint(welded)
+  views = views_of(welded, viewpoint)
   columns = [
     draw_column(views, welded, "ORIGINAL"),
     draw_column(views, Mesh { ..welding.weld(rounded), triangles }, "PLAIN ROUNDING"),
@@ -25,7 +28,7 @@ pub fn draw(original: Mesh, rounded: Mesh, decoded: Mesh) -> Picture {
 
   var sheet = Picture(columns.size * picture_width, columns[0].height, background)
   for at, column in columns { sheet.paste(column, at * picture_width, 0) }
-  sheet
+  Comparison { picture: sheet, viewpoint }
 }
 
 // Stripes only show ripples that run across them, so each view has a row for each direction.

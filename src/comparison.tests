@@ -11,7 +11,7 @@ test "each mesh is drawn in its own column" {
   var meshes = List.filled(3, flat)
   meshes[changed] = folded
 
-  (before, after) = (draw(flat, flat, flat), draw(meshes[0], meshes[1], meshes[2]))
+  (before, after) = (picture_of(flat), draw(meshes[0], meshes[1], meshes[2]).picture)
   var columns = Set<Int>()
   for at, shade in after.pixels {
     if shade != before.pixels[at] { columns.add(at % after.width / picture_width) }
@@ -24,7 +24,7 @@ fn hood(cells: Size) -> Mesh {
   sample.sheet(cells, cells, (x, y) => vec3(9.0 * x, y, -(x - 0.5).powi(2) - 0.1 * y * y))
 }
 
-fn picture_of(surface: Mesh) -> Picture { draw(surface, surface, surface) }
+fn picture_of(surface: Mesh) -> Picture { draw(surface, surface, surface).picture }
 
 test "a half that was mirrored, and so is wound the other way, leaves no seam" {
   var mirrored = hood(4)
@@ -65,7 +65,7 @@ test "a closed door's picture shows its skin" {
   door = obj.parse(shut_door)
   var dented = copy door
   dented.positions[4].x += 5.0
-  expect draw(door, dented, door) != picture_of(door)
+  expect draw(door, dented, door).picture != picture_of(door)
 }
 
 // Returns a crowned panel and its mirror image, which are `gap` from the middle and face away from
@@ -110,7 +110,7 @@ test "ripples show on both of two panels that face apart, along any axis and at 
     mirrored_pair(gap, lean, turns, (0.0, 0.3)),
   )
 
-  for column in [1, 2] { expect pixels_flipped(drawn, column) > 10_000 }
+  for column in [1, 2] { expect pixels_flipped(drawn.picture, column) > 10_000 }
 }
 
 fn rows_of(surface: Mesh) -> List<u8> {

@@ -11,6 +11,7 @@ import ./plain_rounding
 import ./report
 import ./sample
 import ./tilt { MaxTilt }
+import ./viewpoint { Viewpoint }
 
 // Compresses a triangle mesh so that its reflections stay smooth.
 type Command =
@@ -88,14 +89,17 @@ fn encode(input: Path, out: Path, tolerance: Tolerance, max_tilt: MaxTilt?, pict
   io.save(out, encoded.bytes)
 
   rounded = plain_rounding.apply(original, tolerance)
+  var seen_from: Viewpoint? = none
   if picture is some(path) {
     keep_picture_apart(input, out, path)  // A panel file that's new can only be matched now.
-    io.save(path, comparison.draw(original, rounded, encoded.decoded).to_png())
+    drawn = comparison.draw(original, rounded, encoded.decoded)
+    io.save(path, drawn.picture.to_png())
+    seen_from = drawn.viewpoint
   }
 
   // This goes to standard error, in case the panel file went to standard output.
   thin_below = tilt.min_height(tolerance, max_tilt)
-  io.print_error(report.describe(original, text, encoded, rounded, thin_below))
+  io.print_error(report.describe(original, text, encoded, rounded, thin_below, seen_from))
 }
 
 fn decode(input: Path, out: Path, with_normals: Bool) {

@@ -5,7 +5,7 @@ import server/scenarios {
   write_file,
 }
 import vectors { vec3 }
-import ./fixtures { loosened, slowly_welded }
+import ./fixtures { leaning_doors, loosened, shut_door, slowly_welded, upright_doors }
 import ./mesh
 
 // Runs a test's commands on a machine that has a small fender in fender.obj.
@@ -417,6 +417,35 @@ test "a picture is written if it's asked for, but not over the panel file" with 
 
     expect_refusal("encode thin.obj -t 0.1 -o b -p b", "an output would overwrite b")
     expect read_file_bytes("b") == read_file_bytes("a")
+  })
+}
+
+test "the report says when a picture is from both ends, and of which axis" with scenarios {
+  (input, axis) = each((upright_doors, "z"), (leaning_doors, "y"), (shut_door, "x"))
+  scenarios.run(main, autostart: false, () => {
+    without_picture = tilt_lines(input, "-t 0.2")
+    expect without_picture.size == 1
+    expect tilt_lines(input, "-t 0.2 -p doors.png")
+      == without_picture + ["picture: from +{axis}, then from -{axis}"]
+  })
+}
+
+test "the view goes by the triangles as they're drawn: welded, wound alike and without repeats"
+    with scenarios {
+  strip = "v 0 0 0\nv 90 0 0\nv 90 1 0\nv 0 1 0\nf 1 2 3\n"
+  rest = each("f 1 4 3\n", "f 3 2 1\n", "v 0 0 0\nv 90 1 0\nf 5 4 6\n")
+  scenarios.run(main, autostart: false, () => {
+    expect tilt_lines(strip + rest, "-t 0.1 -p a.png") == tilt_lines(strip + rest, "-t 0.1")
+  })
+}
+
+test "the warning comes after every other line of the report" with scenarios {
+  scenarios.run(main, autostart: false, () => {
+    expect tilt_lines("v 0 0 0\nv 9 0 0\nf 1 2 2", "-t 0.1 -p a.png") == [
+      "too thin: 1 triangle, starting at triangle 1",
+      "picture: from +z, then from -z",
+      cut_warning,
+    ]
   })
 }
 

@@ -3,15 +3,17 @@ import ./codec { Encoded }
 import ./mesh { Mesh }
 import ./normals { mean_tilt }
 import ./tilt { Worst }
+import ./viewpoint { Viewpoint }
 
 // `input` is the text that `original` was read from. A triangle is too thin if its least height is
-// under `thin_below`.
+// under `thin_below`. `seen_from` is none if no picture was drawn.
 pub fn describe(
   original: Mesh,
   input: [u8],
   encoded: Encoded,
   rounded: Mesh,
   thin_below: F64,
+  seen_from: Viewpoint?,
 ) -> Text {
   vertices = original.positions.size.with_noun("vertex", "vertices")
   triangles = original.triangles.size.with_noun("triangle")
@@ -25,6 +27,7 @@ pub fn describe(
     + "smooth coder:   {describe_change(original, encoded.decoded)}"
     + worst_tilt_line(original, rounded, encoded.decoded, thin_below)
     + too_thin_line(original, thin_below)
+    + picture_line(seen_from)
     + cut_short_line(input)
 }
 
@@ -43,6 +46,11 @@ fn too_thin_line(original: Mesh, thin_below: F64) -> Text {
   first = are_thin.find(true) else return ""
   count = are_thin.count(is_thin => is_thin)
   "\ntoo thin: {count.with_noun("triangle")}, starting at triangle {first + 1}"
+}
+
+fn picture_line(seen_from: Viewpoint?) -> Text {
+  some(:both_ends(axis)) = seen_from else return ""
+  "\npicture: from +{axis.name}, then from -{axis.name}"
 }
 
 // What's left of a line that was cut may still be valid, and some whole files end this way too.
