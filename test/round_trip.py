@@ -131,6 +131,19 @@ def write_patches(name, whole, patch_of):
             file.writelines("l %d %d\n" % tuple(sides[frozenset(ends)]) for ends in whole["l"])
 
 
+def write_pair(name, panel):
+    """A panel that's moved 750 along z, and its mirror image."""
+    count = len(panel["v"])
+    positions = [(float(x), float(y), float(z) + 750) for x, y, z in panel["v"]]
+    triangles = [[int(vertex) - 1 for vertex in face] for face in panel["f"]]
+    positions += [(x, y, -z) for x, y, z in positions]
+    triangles += [(a + count, c + count, b + count) for a, b, c in triangles]
+    write_obj(name, positions, triangles)
+    with open(name, "a") as file:
+        for first in (0, count):
+            file.writelines(f"l {int(a) + first} {int(b) + first}\n" for a, b in panel["l"])
+
+
 def check_round_trip(name, tolerance, max_bits_per_vertex, options=""):
     summary = run(f"encode {name} -t {tolerance} -o coded.sbp {options}")
     run("decode coded.sbp -o decoded.obj")
@@ -200,15 +213,21 @@ def check_seams(name, tolerance, max_bytes_per_copy):
     assert extra_size < max_bytes_per_copy * (len(positions) - len(expected)), name
 
 
+def read_picture(name):
+    """Returns each line of pixels."""
+    png = Path(name).read_bytes()
+    width, height = struct.unpack(">II", png[16:24])
+    pixels = zlib.decompress(png[41:-16])
+    return [pixels[y * (width + 1) + 1 : (y + 1) * (width + 1)] for y in range(height)]
+
+
 def check_picture(name):
     """The coder's stripes are far closer to the original's than plain rounding's are, over the
     whole picture and in its worst tile of 32 by 32 pixels."""
-    png = Path(name).read_bytes()
-    width, height = struct.unpack(">II", png[16:24])
-    pixels, third, heading_height = zlib.decompress(png[41:-16]), width // 3, 42
+    lines = read_picture(name)
+    third, heading_height = len(lines[0]) // 3, 42
     plain, smooth = Counter(), Counter()
-    for y in range(heading_height, height):
-        row = pixels[y * (width + 1) + 1 : (y + 1) * (width + 1)]
+    for y, row in enumerate(lines[heading_height:], heading_height):
         for x in range(third):
             tile = (x // 32, y // 32)
             plain[tile] += abs(row[x] - row[x + third])
@@ -234,6 +253,11 @@ check_round_trip("fender.obj", "0.1", 2, "--picture fender.png")
 check_picture("fender.png")
 fender_cost = picture_cost("fender.obj")
 
+write_pair("pair.obj", read_obj("fender.obj"))
+summary = check_round_trip("pair.obj", "0.1", 2, "--picture pair.png")
+assert summary.endswith("\npicture: from +z, then from -z\n"), summary
+check_picture("pair.png")
+
 write_scan("scan.obj", 150, 150)
 check_round_trip("scan.obj", "0.02", 80)
 
@@ -256,6 +280,11 @@ check_round_trip("broom.obj", "0.001", 40)
 
 run("sample -o whole.obj")
 whole = read_obj("whole.obj")
+
+# This is the picture that earlier builds drew.
+assert "picture" not in run("encode whole.obj -t 0.2 -o coded.sbp -p whole.png")
+assert zlib.crc32(b"".join(read_picture("whole.png"))) == 0x557D8AF7
+
 write_patches("loose.obj", whole, lambda at: at)
 check_seams("loose.obj", "0.2", 1)
 
