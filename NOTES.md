@@ -1,8 +1,7 @@
 # Notes
 
 ## Open questions
-- Should normals stay sharp at a crease? The ticket for `--normals` doesn't list creases among the places where it doesn't smooth, but rule 3 says that smoothing never crosses one. For now they stay sharp.
-- For normals, are vertices copies if they went in at one place, or if they come out at one? For now it's the first, as everywhere else. So vertices that were merely close stay separate even if they decode alike, and a seam in a panel file from before meshes were welded still shows, until it's encoded again from the original.
+None.
 
 ## Rules that must always hold
 1. I get my triangle list back exactly: the same triangles, in the same order, with the same corners.
@@ -50,6 +49,7 @@
 - The report's line about the picture comes after those about tilt, and only if a picture was asked for.
 - A normal is shared by the triangles that can be reached from each other by going around its point, from one to the next across a shared edge. So it may be smoothed around the end of a crease, or of an edge that three triangles share, where that stops in the middle of a panel.
 - A triangle that has the same point twice isn't counted among those that share an edge. One whose three points are in line is, and is smoothed through.
+- For normals, as everywhere else, vertices are copies only if they went in at one place. Ones that were merely close stay separate, even if they decode alike.
 - For normals, a sum or an area is nothing only if it's exactly zero, in the decimals that `decode` prints.
 - `decode` refuses a forged file with a crease that isn't a triangle's edge.
 - `decode` has no limit on memory, so a small forged file can take gigabytes before it's refused.

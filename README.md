@@ -92,6 +92,7 @@ It works on any panel file. But one from before meshes were welded doesn't say w
 - **Holding vertices.** An anchored vertex decodes to exactly its original grid point, a vertex on a crease to within half of the tolerance, and any other to within all of it.
 - **The worst tilt.** Leaving out those that are too thin, no triangle tilts more than the worst that's found, and the one that's named tilts that much, to nine figures. How a tilt and a height are worked out, and that a tie goes to the earliest, are only tested.
 - **Normals.** The mesh is exactly the same with them as without. Each corner is given one from the list, and none is listed twice. Where creases cut off part of a mesh, moving the points inside it changes no normal of the triangles outside, even at the creases. That each normal points the right way is only tested.
+- **Your files,** in a run that fails too. `encode` and `decode` save nothing until the system has said that no two of their files are the same one. If the picture's path can't be followed, only the panel file may be saved. That this sees through paths and links, and that two outputs are refused if they name one new file, are only tested.
 - **Damage.** A file whose CRC-32 is wrong is never decoded. One that's forged with a correct CRC may be.
 
 Those proofs share some gaps:
@@ -112,8 +113,10 @@ Those proofs share some gaps:
 - A line that may hide a triangle, such as `F 1 2 3`, is refused, and a file that's wrapped or partly zeroed is read whole or not at all. So is one in which a statement has run onto a whole `v`, `f`, `l`, `vn` or `s` line, or a `vt` line of two numbers.
 - Reflections are smooth. On domes with ten layouts of creases, no vertex moves an eighth of the tolerance against its neighbors' average, even at an anchor or a rim. The worst kink between two triangles is under a fifth of plain rounding's worst. At the tip of a crease that stops in mid-panel there's a slight dimple, and the bound is two fifths. The same goes with a limit on tilt.
 - The shape matches a plain least-squares solver's, so an anchor on a surface leaves no dimple.
-- Files that are changed or cut short are refused, and forged ones don't crash the decoder. A small file can stand for a huge mesh, though, and the decoder doesn't limit its memory.
-- The pictures, the printed figures, and that an output never overwrites the input or the other output.
+- Panel files that are changed or cut short are refused, and forged ones don't crash the decoder. A small file can stand for a huge mesh, though, and the decoder doesn't limit its memory.
+- An OBJ file that's cut in mid-line is refused or gets the warning.
+- The picture's view matches a model of its rule in exact integers. Ripples show on both of two panels that face apart, along each axis and from touching to far apart.
+- The rest of the picture, and the printed figures.
 
 ## The code
 
