@@ -1,8 +1,5 @@
 # Notes
 
-## Open questions
-- Should a two-row picture measure its eye from the mesh's nearest point, as a four-row one does? It's measured from the middle, so if two panels face the same way and are about four of their lengths apart, the nearer is at the eye and loses its stripes. For now it stays, since the ticket keeps today's two rows and the sample's picture.
-
 ## Rules that must always hold
 1. I get my triangle list back exactly: the same triangles, in the same order, with the same corners.
 2. Every decoded vertex is within the distance that I stated of its original.

@@ -42,7 +42,7 @@ The view goes by your original's triangles as the picture has them: welded, woun
 
        picture: from +z, then from -z
 
-**What's hidden or edge-on from there isn't shown.** To see such a panel, encode it by itself.
+**What's hidden or edge-on from there isn't shown.** To see such a panel, encode it by itself. In a two-row picture, a panel that's about four of its lengths in front of another gets distorted stripes, so encode that by itself too.
 
 ## Limiting tilt
 
