@@ -513,3 +513,70 @@ test "whatever fails, the output is the old file or the new one" with scenarios 
     check_all_or_nothing("encode one.obj -t 0.1 -o one.sbp")
   })
 }
+
+test "the sample has the rows that are asked for, and options have long names" with scenarios {
+  scenarios.run(main, autostart: false, () => {
+    expect run_command("sample --rows 2 -o small.obj") == CommandResult {}
+    encoded = run_command("encode small.obj --tolerance 0.2 --out small.sbp")
+    expect encoded.exit_code == 0 and encoded.stdout == ""
+    expect encoded.stderr.starts_with("15 vertices, 16 triangles, 4 crease edges\n")
+  })
+}
+
+test "of all that another program exports, just the positions, triangles and creases come back"
+    with scenarios {
+  exported = "\u{feff}# exported\r\nmtllib door.mtl\r\n"
+    + "v 0 0 0.25\r\nv\t1.25e1 0 -1 1\r\nv 12.5 +8.125 2 0.5 0.5 0.5\r\nv -0.5 8 0.75\r\n"
+    + "vt 0 1\r\nvn 0 \\\r\n0 1\r\ng outer \\\r\n2 skin\r\n"
+    + "f 1/1/1 2/1/1 3/1/1\r\nf -2//1 -1//1 -4//1\r\nl 4 3 2 1 4\r\n"
+  decoded = "v 0 0 0.25\nv 12.5 0 -1\nv 12.5 8.125 2\nv -0.5 8 0.75\n"
+    + "f 1 2 3\nf 3 4 1\nl 3 4\nl 2 3\nl 1 2\nl 1 4\n"
+  scenarios.run(main, autostart: false, () => {
+    write_file("export.obj", exported)
+    encoded = run_command("encode export.obj -t 0.5 --max-tilt 45 -o export.sbp")
+    expect encoded.exit_code == 0 and encoded.stdout == ""
+    expect encoded.stderr.starts_with("4 vertices, 2 triangles, 4 crease edges\n")
+    expect run_command("decode export.sbp -o back.obj") == CommandResult {}
+    expect read_file("back.obj") == decoded
+  })
+}
+
+test "a quad is refused, and so is a face that ran onto a wrapped normal" with scenarios {
+  scenarios.run(main, autostart: false, () => {
+    corners = "v 0 0 0\nv 10 0 0\nv 10 10 0\nv 0 10 0\n"
+    write_file("quad.obj", corners + "f 1 2 3 4\n")
+    write_file("wrapped.obj", corners + "f 1 2 3\nvn 0 \\\n0 1f 1 3 4\n")
+    expect_refusal(
+      "encode quad.obj -t 0.1 -o out",
+      "line 5: a face needs exactly three corners, so triangulate the mesh first",
+    )
+    expect_refusal(
+      "encode wrapped.obj -t 0.1 -o out",
+      "line 7: two lines seem to have run together",
+    )
+  })
+}
+
+test "a vertex that's out of reach is named as the input numbers it" with scenarios {
+  scenarios.run(main, autostart: false, () => {
+    write_file("far.obj", "v 0 0 0\nv 0 0 0\nv 10 0 0\nv 0 1000001 0\nf 2 3 4\n")
+    expect_refusal(
+      "encode far.obj -t 0.001 -o out",
+      "vertex 4 has a coordinate over a billion times the tolerance",
+    )
+  })
+}
+
+// Plain rounding collapses the second triangle, which has a 401st of the area.
+test "the mean tilt is weighted by area" with scenarios {
+  scenarios.run(main, autostart: false, () => {
+    write_file(
+      "speck.obj",
+      "v 0 0 0\nv 10 0 0\nv 0 10 0\nv -0.5 0 0\nv 0 -0.5 0\nf 1 2 3\nf 1 4 5\n",
+    )
+    encoded = run_command("encode speck.obj -t 1 -o speck.sbp")
+    expect encoded.exit_code == 0 and encoded.stdout == ""
+    expect encoded.stderr.lines()[2]
+      == "plain rounding: greatest error 0.5, mean tilt 0.2244 degrees"
+  })
+}

@@ -120,6 +120,16 @@ test "a wrapped statement is refused at the line that has a word too many" {
   }
 }
 
+test "a backslash that touches a keyword is part of it, except on a line that continues another" {
+  expect problem_with(each("vn\\", "s\\", "g\\", "\\")) == :no_keyword
+  expect problem_with(each("v\\", "f\\", "l\\")) == :garbled_keyword
+  expect problem_with(each("g a \\\nvn\\\n0 0 1", "g a \\\ns\\ 1 2 3")) is none
+  expect parse(each("g a \\\nvn\\\n0 0 1 1", "g a \\\ns\\\n1 1")) fails BadLine {
+    number: 3,
+    problem: :joined_lines,
+  }
+}
+
 // Returns a file whose corners each end in `suffix`. Its last vertex is unused, so that losing one
 // leaves every index in range.
 fn exported(suffix: Str) -> List<u8> {
