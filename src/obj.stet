@@ -35,18 +35,16 @@ pub fn parse(text: [u8]) -> Mesh {
 
   spec lines = without_mark(text).parts('\n')
   var parsed = Mesh { positions: [], triangles: [] }
-  var number = 0, crease_lines = List<Int>(), is_continuation = false
-  var spare_words: Size? = none
+  var number = 0, crease_lines = List<Int>(), continued: WordLimit? = none
   for line in without_mark(text).split('\n') {
     invariant 0 <= number <= lines.size and _rest.remaining() == lines[number..]
     invariant is_stated_by(lines[..number], parsed)
 
     number += 1
-    check_line(line, is_continuation) catch problem { fail BadLine { number, problem } }
-    spare_words = count_words(line, spare_words) catch problem { fail BadLine { number, problem } }
-    add_line(edit parsed, line) catch problem { fail BadLine { number, problem } }
-    is_continuation = runs_on(line)
-    if not is_continuation { spare_words = none }
+    continued = read_line(edit parsed, line, continued) catch problem {
+      fail BadLine { number, problem }
+    }
+
     crease_lines.grow_to(parsed.creases.size, number)
   }
 
@@ -59,116 +57,98 @@ pub fn parse(text: [u8]) -> Mesh {
 
 fn without_mark(text: [u8]) -> [u8] { text.strip_prefix(byte_order_mark) else text }
 
-// A line that may hide a vertex, a face or a crease is refused, since passing over it would change
-// the mesh without a word. Only a statement that's passed over anyway may run on to more lines.
-fn check_line(line: [u8], is_continuation: Bool) {
-  if line.has(0) { fail Problem.zero_byte }
-  if line.trim().has('\r') { fail Problem.joined_lines }
+// What a line says before any comment.
+type Line {
+  keyword: [u8],
+  arguments: List<[u8]>,
+  runs_on: Bool,          // The last word is a backslash, or ends in one.
+  is_cut_at_point: Bool,  // The last word ends in a point, and a `#` comes straight after it.
+}
 
-  keyword = line.cut('#').0.words().first() else return
-  if keyword == "v" or keyword == "f" or keyword == "l" {
-    if runs_on(line) { fail Problem.wrapped_line }
-  } else if is_garbled(keyword) {
-    fail Problem.garbled_keyword
-  } else if keyword == "surf" or keyword == "call" {
-    fail Problem.other_geometry
-  } else if not is_continuation and not is_keyword(keyword) {
-    fail Problem.no_keyword
+// Returns none if the line is blank, or is only a comment.
+fn split_line(text: [u8]) -> Line? {
+  (statement, comment) = text.cut('#')
+  var words = statement.words()
+  keyword = try words.next()
+  Line {
+    keyword,
+    arguments: words.list(),
+    runs_on: statement.trim_end().ends_with("\\"),
+    is_cut_at_point: comment is not none and statement.last() == '.',
   }
 }
 
-// A normal, a texture coordinate or a smoothing group with too many words has had another line run
-// onto it. The words themselves aren't judged, since exporters write normals such as "nan".
+// Adds what a line states to the mesh. A line that may hide a vertex, a face or a crease is
+// refused, since passing over it would change the mesh without a word.
 //
-// Returns how many more words the statement may have, or none if it has no limit. `carried` is that
-// answer for the line which this one continues.
-fn count_words(line: [u8], carried: Size?) -> Size? {
-  statement = line.cut('#').0.trim_end()
-  words = (statement.strip_suffix("\\") else statement).words()
-  keyword = words.first() else return carried
-
-  // These limits include the keyword.
-  limit = match keyword {
-    "vn" | "vt" => 4
-    "s" => 2
-    "v" | "f" | "l" => return none
-    else => try carried
-  }
-
-  Size.of(limit - words.count()) else fail Problem.joined_lines
-}
-
-fn runs_on(line: [u8]) -> Bool { line.cut('#').0.trim_end().ends_with("\\") }
-
-// Programs add keywords of their own, so any word will do.
-fn is_keyword(word: [u8]) -> Bool {
-  word[0].is_letter() and word.all(byte => byte.is_letter() or byte.is_digit() or byte == '_')
-}
-
-// Spots "F", "f1", "v1e5", the obsolete "fo", or an "f" with something invisible beside it.
-fn is_garbled(keyword: [u8]) -> Bool {
-  if keyword.strip_prefix("v") is some(rest) and is_number(rest) { return true }
-
-  letters = keyword.filter(byte => byte.is_letter()).lower_ascii()
-  letters == "v" or letters == "f" or letters == "fo" or letters == "l"
-}
-
-fn add_line(edit parsed: Mesh, line: [u8]) {
+// `continued` is what's left of the statement that runs on to this line, if one does. The result is
+// the same for the next line.
+fn read_line(edit parsed: Mesh, text: [u8], continued: WordLimit?) -> WordLimit? {
   claim if succeeds {
     identical(
       parsed.positions.map(p => some(p)),
-      (old parsed).positions.map(p => some(p)) + positions_on(line),
+      (old parsed).positions.map(p => some(p)) + positions_on(text),
     )
   }
 
   claim if succeeds {
     parsed.triangles.map(corners)
       == (old parsed).triangles.map(corners)
-        + triangles_on(words_on(line), old parsed.positions.size)
+        + triangles_on(words_on(text), old parsed.positions.size)
   }
 
   claim if succeeds {
     parsed.creases.map(ends)
-      == (old parsed).creases.map(ends) + creases_on(words_on(line), old parsed.positions.size)
+      == (old parsed).creases.map(ends) + creases_on(words_on(text), old parsed.positions.size)
   }
 
-  words = line.cut('#').0.words().list()
-  keyword = words.first() else return
-  vertex_count = parsed.positions.size
-  if keyword == "v" {
-    whole_words = if is_cut_at_point(line) { words[..words.size - 1] } else { words[..] }
-    parsed.positions.push(parse_position(whole_words) else fail Problem.bad_position)
+  if text.has(0) { fail Problem.zero_byte }
+  if text.trim().has('\r') { fail Problem.joined_lines }
 
-    // A weight or a color may follow the coordinates.
-    if not words[4..].all(is_number) { fail Problem.joined_lines }
-  } else if keyword == "f" {
-    [a, b, c] = parse_vertices(words[1..], vertex_count) else fail Problem.not_a_triangle
-    parsed.triangles.push([a, b, c])
-  } else if keyword == "l" {
-    chain = parse_vertices(words[1..], vertex_count)
-    if chain.size < 2 { fail Problem.short_crease }
-    for i in 1..chain.size { parsed.creases.push(Edge(chain[i - 1], chain[i])) }
+  line = try split_line(text)
+  match line.keyword {
+    "v" | "f" | "l" if line.runs_on => fail Problem.wrapped_line
+    "v" => parsed.positions.push(parse_position(line))
+    "f" => parsed.triangles.push(parse_triangle(line, parsed.positions.size))
+    "l" => parsed.creases.append(parse_creases(line, parsed.positions.size))
+    else => return pass_over(line, continued)
   }
+
+  none
+}
+
+// A weight or a color may follow the coordinates.
+fn parse_position(line: Line) -> Position {
+  [x, y, z, ..] = line.arguments else fail Problem.bad_position
+  extras = line.arguments[3..]
+
+  // Windows prints a NaN or an infinity as 1.#QNAN0 or 1.#INF00, which isn't a 1 and a comment.
+  if line.is_cut_at_point and extras.is_empty() { fail Problem.bad_position }
+
+  position = vec3(parse_coordinate(x), parse_coordinate(y), parse_coordinate(z))
+  if not extras.all(is_number) { fail Problem.joined_lines }
+  position
+}
+
+fn parse_coordinate(word: [u8]) -> F64 {
+  number = word.to_float() else fail Problem.bad_position
+  if not number.is_finite() { fail Problem.bad_position }
+  number
 }
 
 fn is_number(word: [u8]) -> Bool {
   word.to_float() is not none or word.to_inf_or_nan() is not none
 }
 
-// Windows prints a NaN or an infinity as 1.#QNAN0 or 1.#INF00, which isn't a 1 and a comment.
-fn is_cut_at_point(line: [u8]) -> Bool {
-  (statement, comment) = line.cut('#')
-  comment is not none and statement.last() == '.'
+fn parse_triangle(line: Line, vertex_count: Size) -> Triangle {
+  [a, b, c] = parse_vertices(line.arguments, vertex_count) else fail Problem.not_a_triangle
+  [a, b, c]
 }
 
-fn parse_position(words: [[u8]]) -> Position? {
-  [_, x, y, z, ..] = words else return none
-  vec3(try parse_coordinate(x), try parse_coordinate(y), try parse_coordinate(z))
-}
-
-fn parse_coordinate(word: [u8]) -> F64? {
-  number = try word.to_float()
-  if number.is_finite() { number } else { none }
+fn parse_creases(line: Line, vertex_count: Size) -> List<Edge> {
+  chain = parse_vertices(line.arguments, vertex_count)
+  if chain.size < 2 { fail Problem.short_crease }
+  List.filled_by(chain.size - 1, at => Edge(chain[at], chain[at + 1]))
 }
 
 fn parse_vertices(words: [[u8]], vertex_count: Size) -> List<Vertex> {
@@ -189,6 +169,56 @@ fn parse_vertex(word: [u8], vertex_count: Size) -> Vertex? {
   index = try word.cut('/').0.to_int()
   if index > vertex_count { return none }
   Vertex.of(if index < 0 { vertex_count + index } else { index - 1 })
+}
+
+// How many more words a statement may have.
+type WordLimit = unlimited | at_most(Size)
+
+// Checks that a line which isn't read hides nothing. If its statement runs on to the next line,
+// this returns what's left of it.
+fn pass_over(line: Line, continued: WordLimit?) -> WordLimit? {
+  if is_garbled(line.keyword) { fail Problem.garbled_keyword }
+  if line.keyword is "surf" | "call" { fail Problem.other_geometry }
+  if continued is none and not is_keyword(line.keyword) { fail Problem.no_keyword }
+
+  left: WordLimit = match own_limit(line) else continued else :unlimited {
+    :unlimited => :unlimited
+    :at_most(count) => :at_most(Size.of(count - word_count(line)) else fail Problem.joined_lines)
+  }
+
+  if line.runs_on { left } else { none }
+}
+
+// A normal, a texture coordinate or a smoothing group with too many words has had another line run
+// onto it. The words themselves aren't judged, since exporters write normals such as "nan". These
+// limits include the keyword, which starts a new statement even if the line continues another.
+fn own_limit(line: Line) -> WordLimit? {
+  // If the keyword is the last word, the backslash that continues the line may be touching it.
+  name = if line.arguments.is_empty() { line.keyword.strip_suffix("\\") } else { none }
+  match name else line.keyword {
+    "vn" | "vt" => :at_most(4)
+    "s" => :at_most(2)
+    else => none
+  }
+}
+
+// A backslash that continues the line isn't a word.
+fn word_count(line: Line) -> Int {
+  last = line.arguments.last() else line.keyword
+  if last == "\\" { line.arguments.size } else { line.arguments.size + 1 }
+}
+
+// Programs add keywords of their own, so any word will do.
+fn is_keyword(word: [u8]) -> Bool {
+  word[0].is_letter() and word.all(byte => byte.is_letter() or byte.is_digit() or byte == '_')
+}
+
+// Spots "F", "f1", "v1e5", the obsolete "fo", or an "f" with something invisible beside it.
+fn is_garbled(keyword: [u8]) -> Bool {
+  if keyword.strip_prefix("v") is some(rest) and is_number(rest) { return true }
+
+  letters = keyword.filter(byte => byte.is_letter()).lower_ascii()
+  letters == "v" or letters == "f" or letters == "fo" or letters == "l"
 }
 
 pub data Unwritable {}
