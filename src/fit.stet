@@ -2,6 +2,7 @@
 part fit_rules
 
 import ./grid { Point, Radius, exact_squared_distance, squared_distance }
+import ./neighbors { Role }
 import ./pieces { Member, Piece }
 import ./shape { Anchor, Frame, Offsets, Shape, Step, coarsest_step, finest_step }
 import ./solver { Unstable }
@@ -40,68 +41,97 @@ pub fn fit_piece(
     is_fit(piece, result.coded, border, result.points, targets, radius)
   }
 
-  // A crease is rounded finely enough to need no new anchors, and to leave half of the tolerance to
-  // the surfaces that hang from it. So the mesh's greatest error, while it's too great, is always
-  // on a surface, and no anchor affects any piece but its own.
-  (goal, wander) = match piece.role {
-    :junction | :crease => (radius / 2, radius / 2)
-    :surface => (Int(radius), radius * max_wander)
-  }
-
+  job = Job { role: piece.role, targets, original_border, border, radius, tilt_goal }
   frame = Frame(piece)
-  var step = Step(min((radius / steps_per_radius).bit_width() - 1, coarsest_step))
-
-  // A crease can't go by the triangles beside it, or a dent there would change it. They may be as
-  // narrow as any that the limit covers, so it loses nothing.
-  if tilt_goal is not none and piece.role is :crease { step = exact_crease_step }
-
+  Rounding { first_step, repays_hubs } = job.rounding()
+  var step = first_step
   loop {
-    offsets =
-      frame.round_offsets(targets, original_border, step, repays_hubs: tilt_goal is not none)
+    offsets = frame.round_offsets(targets, original_border, step, repays_hubs)
 
     // What's unstable with this step may not be with half of it.
-    halvings = {
-      var recovered = frame.recover(offsets, border)
-      error = greatest_squared_error(targets, recovered.points)
-
-      // With no finer step to try, it's up to the anchors, however far the surface has wandered.
-      if error <= i128(wander) * wander or (step == finest_step and piece.role is :surface) {
-        anchors = add_anchors(frame, edit recovered, targets, goal)
-
-        // Anchors only go by distance, so it takes a finer step to mend a tilt. If there's none,
-        // the decoded mesh may yet pass, since the goal asks a little more than the limit does.
-        ratio = if tilt_goal is some(asked) {
-          asked.worst_ratio(targets + original_border, recovered.points + border, radius)
-        } else {
-          0.0
-        }
-
-        if ratio <= 1.0 or step == finest_step {
-          return Fit { coded: CodedPiece { offsets, anchors }, points: recovered.points }
-        }
-
-        halvings_for_tilt(ratio)
-      } else {
-        halvings_needed(error, wander)
-      }
-    } catch Unstable {} {
-      1
+    attempt = job.attempt(frame, offsets) catch Unstable {} { :too_coarse(halvings: 1) }
+    match take attempt {
+      :fitted(found) => return found
+      :too_coarse(_) if step == finest_step => fail Unstable {}
+      :too_coarse(halvings) => step = max(step - halvings, finest_step)
     }
-
-    if step == finest_step { fail Unstable {} }
-    step = max(step - halvings, finest_step)
   }
 }
 
+// What a piece has to be fitted to, whichever step is tried.
+type Job {
+  role: Role,
+  targets: [Point],
+  original_border: [Point],
+  border: [Point],
+  radius: Radius,
+  tilt_goal: read TiltGoal?,
+}
+
+type Rounding { first_step: Step, repays_hubs: Bool }
+
+fn Job.rounding(self) -> Rounding {
+  coarse = Step(min((@radius / steps_per_radius).bit_width() - 1, coarsest_step))
+
+  // With no limit on tilt, anchors make up for what the finest step loses at a hub, so repaying it
+  // would change the file for nothing. They only go by distance, so they can't do that for a limit.
+  if @tilt_goal is none { return Rounding { first_step: coarse, repays_hubs: false } }
+
+  // A crease can't go by the triangles beside it, or a dent there would change it. They may be as
+  // narrow as any that the limit covers, so it loses nothing.
+  first_step = if @role is :crease { exact_crease_step } else { coarse }
+  Rounding { first_step, repays_hubs: true }
+}
+
+// Returns how far a member may be from its target before the piece is anchored, and after.
+//
+// A crease is rounded finely enough to need no new anchors, and to leave half of the tolerance to
+// the surfaces that hang from it. So the mesh's greatest error, while it's too great, is always on
+// a surface, and no anchor affects any piece but its own.
+fn Job.distances(self) -> (Int, Radius) {
+  match @role {
+    :junction | :crease => (@radius / 2, @radius / 2)
+    :surface => (@radius * max_wander, @radius)
+  }
+}
+
+type Attempt = fitted(Fit) | too_coarse(halvings: Int)
+
+// Recovers the piece from one set of offsets, and anchors it.
+fn Job.attempt(self, frame: Frame, take offsets: Offsets) -> Attempt {
+  (wander, max_error) = @distances()
+  is_finest = offsets.step == finest_step
+  var recovered = frame.recover(offsets, @border)
+
+  // With no finer step to try, it's up to the anchors, however far a surface has wandered.
+  error = greatest_squared_error(@targets, recovered.points)
+  if error > i128(wander) * wander and not (is_finest and @role is :surface) {
+    return :too_coarse(halvings_for_error(error, wander))
+  }
+
+  anchors = add_anchors(frame, edit recovered, @targets, max_error)
+
+  // Anchors only go by distance, so it takes a finer step to mend a tilt. If there's none, the
+  // decoded mesh may yet pass, since the goal asks a little more than the limit does.
+  if not is_finest and @halvings_for_tilt(recovered.points) is some(halvings) {
+    return :too_coarse(halvings)
+  }
+
+  :fitted(Fit { coded: CodedPiece { offsets, anchors }, points: recovered.points })
+}
+
 // Error is roughly proportional to the step, so this guesses how often to halve it. It guesses low.
-fn halvings_needed(squared_error: i128, limit: Int) -> Int {
+fn halvings_for_error(squared_error: i128, limit: Int) -> Int {
   var halvings = 1
   while squared_error >> (2 * halvings + 2) > i128(limit) * limit { halvings += 1 }
   halvings
 }
 
-// So is tilt, and this guesses low too.
-fn halvings_for_tilt(ratio: F64) -> Int {
+// So is tilt, and this guesses low too. It's none if there's no limit, or the points meet the goal.
+fn Job.halvings_for_tilt(self, points: [Point]) -> Int? {
+  goal = try @tilt_goal
+  ratio = goal.worst_ratio(@targets + @original_border, points + @border, @radius)
+  if ratio <= 1.0 { return none }
   ratio.log2().floor().to_int_clamped(1, coarsest_step - finest_step)
 }
 
@@ -113,17 +143,17 @@ fn greatest_squared_error(targets: [Point], points: [Point]) -> i128 {
   squared_distance(targets[worst], points[worst])
 }
 
-// Anchors one member at a time, and measures again after each, until all are within `goal`.
+// Anchors one member at a time, and measures again after each, until all are within `max_error`.
 fn add_anchors(
   frame: Frame,
   edit recovered: Shape,
   targets: [Point],
-  goal: Radius,
+  max_error: Radius,
 ) -> List<Anchor> {
   // The list has each anchor that was pinned, in order, and each was due after those before it.
   claim if succeeds { bent(frame, old recovered, result) == recovered }
-  claim if succeeds { were_due(frame, old recovered, result, targets, goal) }
-  claim if succeeds and are_within(targets, (old recovered).points, goal) { result.is_empty() }
+  claim if succeeds { were_due(frame, old recovered, result, targets, max_error) }
+  claim if succeeds and are_within(targets, (old recovered).points, max_error) { result.is_empty() }
 
   claim before Shape.pin(current, anchor, _) {
     is_worst(anchor.member, targets, current.points) and anchor.point == targets[anchor.member]
@@ -131,22 +161,25 @@ fn add_anchors(
 
   // No anchor is spent on a member that was close enough, and no member is left too far out.
   claim before Shape.pin(current, anchor, _) {
-    exact_squared_distance(anchor.point, current.points[anchor.member]) > goal * goal
+    exact_squared_distance(anchor.point, current.points[anchor.member]) > max_error * max_error
   }
 
   claim if succeeds {
     every member, target in targets {
-      exact_squared_distance(target, recovered.points[member]) <= goal * goal
+      exact_squared_distance(target, recovered.points[member]) <= max_error * max_error
     }
   }
 
   var anchors = List<Anchor>()
   loop {
     invariant bent(frame, old recovered, anchors) == recovered
-    invariant were_due(frame, old recovered, anchors, targets, goal)
+    invariant were_due(frame, old recovered, anchors, targets, max_error)
 
     worst = worst_member(targets, recovered.points)
-    if squared_distance(targets[worst], recovered.points[worst]) <= i128(goal) * goal { break }
+    if squared_distance(targets[worst], recovered.points[worst]) <= i128(max_error) * max_error {
+      break
+    }
+
     if anchors.size == max_anchors { fail Unstable {} }
 
     anchor = Anchor { member: Member(worst), point: targets[worst] }

@@ -72,20 +72,20 @@ spec fn were_due(
   start: Shape,
   anchors: [Anchor],
   targets: [Point],
-  goal: Int,
+  max_error: Int,
 ) -> Bool {
   every at, anchor in anchors {
     bent(frame, start, anchors[..at]) is some(before)
-      and is_due(anchor, targets, before.points, goal)
+      and is_due(anchor, targets, before.points, max_error)
   }
 }
 
 // The anchor puts the member with the greatest error back in its place, and that error is too
 // great.
-pub spec fn is_due(anchor: Anchor, targets: [Point], points: [Point], goal: Int) -> Bool {
+pub spec fn is_due(anchor: Anchor, targets: [Point], points: [Point], max_error: Int) -> Bool {
   is_worst(anchor.member, targets, points)
     and anchor.point == targets[anchor.member]
-    and exact_squared_distance(anchor.point, points[anchor.member]) > goal * goal
+    and exact_squared_distance(anchor.point, points[anchor.member]) > max_error * max_error
 }
 
 spec fn is_worst(member: Int, targets: [Point], points: [Point]) -> Bool {
@@ -95,7 +95,8 @@ spec fn is_worst(member: Int, targets: [Point], points: [Point]) -> Bool {
   }
 }
 
-pub spec fn are_within(targets: [Point], points: [Point], goal: Int) -> Bool {
-  points.size == targets.size
-    and every at, target in targets { exact_squared_distance(target, points[at]) <= goal * goal }
+pub spec fn are_within(targets: [Point], points: [Point], max_error: Int) -> Bool {
+  points.size == targets.size and every at, target in targets {
+    exact_squared_distance(target, points[at]) <= max_error * max_error
+  }
 }
