@@ -126,7 +126,7 @@ Those proofs share some gaps:
 | welding | which vertices are copies of one point |
 | neighbors, pieces | who is averaged with whom, and cutting at creases |
 | grid, shape, fit, geometry | offsets and anchors. Start at shape |
-| tilt, tilt_goal | measuring tilt, and what a limit asks of each piece |
+| measures, tilt, tilt_goal | measuring a triangle, how far it has turned, and what a limit asks of each piece |
 | shading, unit_normal | the normals that `decode` writes |
 | solver, laplacian, fixed_point | conjugate gradients with multigrid, in integers |
 | codec, triangle_stream, copy_stream, piece_stream, range_coder | the file format |

@@ -1,9 +1,8 @@
-import vectors { vec3 }
+import vectors { Vec3, vec3 }
 import ./fixtures {
   Layout, creased_dome, creases_for, crowded_tangle, loosened, slowly_welded, uneven_dome,
 }
 import ./mesh { sides }
-import ./normals { area_normal }
 import ./obj
 import ./sample
 import ./unit_normal { UnitNormal }
@@ -27,7 +26,7 @@ fn expect_round_trip(original: Mesh, tolerance: Tolerance, max_tilt: MaxTilt? = 
 // A plain model of the limit. Two directions of unit length are a chord apart.
 fn expect_tilts_within(original: Mesh, decoded: Mesh, tolerance: F64, limit: F64) {
   for triangle in original.triangles {
-    (was, now) = (area_normal(original, triangle), area_normal(decoded, triangle))
+    (was, now) = (facing(original, triangle), facing(decoded, triangle))
     is_thin = was.length() == 0.0 or sides(triangle).any(side => {
       base = (original.positions[side.high] - original.positions[side.low]).length()
       was.length() / base * limit.to_radians().sin() < tolerance / 1000.0
@@ -36,6 +35,12 @@ fn expect_tilts_within(original: Mesh, decoded: Mesh, tolerance: F64, limit: F64
     chord = (was / was.length() - now / now.length()).length()
     expect is_thin or chord <= 2.0 * (limit / 2.0).to_radians().sin()
   }
+}
+
+// The model has its own cross product, so that it shares no slip with the encoder's check.
+fn facing(surface: Mesh, triangle: Triangle) -> Vec3<F64> {
+  [a, b, c] = triangle
+  (surface.positions[b] - surface.positions[a]).cross(surface.positions[c] - surface.positions[a])
 }
 
 test "any tangle of triangles and creases comes back within any tolerance, and any limit on tilt" (

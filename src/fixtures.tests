@@ -2,6 +2,7 @@
 import random
 import vectors { vec3 }
 import ./grid { Grid, Point, Tolerance }
+import ./measures { Corners }
 import ./mesh { Edge, Mesh, Position, Triangle, Vertex, sides }
 import ./pieces { Piece }
 import ./sample
@@ -19,6 +20,16 @@ pub fn uneven_dome(cells: Size, seed: Int = 1) -> Mesh {
 // The same, with a crease across its middle row.
 pub fn creased_dome(cells: Size, seed: Int = 1) -> Mesh {
   Mesh { ..uneven_dome(cells, seed), creases: sample.row_edges(cells, cells / 2) }
+}
+
+// Two planes that meet along the middle row.
+pub fn roof(slope: F64) -> Mesh {
+  sample.sheet(2, 2, (x, y) => vec3(x, y, -slope * (y - 0.5).abs()))
+}
+
+// A triangle on the x axis, with a base of 10 and its peak at this y and z.
+pub fn peaked(y: F64, z: F64) -> Corners {
+  [vec3(0.0, 0.0, 0.0), vec3(10.0, 0.0, 0.0), vec3(4.0, y, z)]
 }
 
 // Two flat doors that face outward, as OBJ text.

@@ -1,7 +1,6 @@
 // What `encode` tells its user.
 import ./codec { Encoded }
 import ./mesh { Mesh }
-import ./normals { mean_tilt }
 import ./tilt { Worst }
 import ./viewpoint { Viewpoint }
 
@@ -61,7 +60,7 @@ fn cut_short_line(input: [u8]) -> Str {
 
 fn describe_change(original: Mesh, changed: Mesh) -> Text {
   var text = "greatest error {four_figures(greatest_error(original, changed))}"
-  if mean_tilt(original, changed) is some(mean) {
+  if tilt.mean(original, changed) is some(mean) {
     text += ", mean tilt {four_figures(mean)} degrees"
   }
 

@@ -13,7 +13,7 @@ test "within the same tolerance, the coder tilts triangles a third as much as pl
   expect greatest_error(original, decoded) <= tolerance
   expect 0.8 * tolerance < greatest_error(original, rounded) <= tolerance
 
-  smooth = mean_tilt(original, decoded) else panic("the mesh has an area")
-  plain = mean_tilt(original, rounded) else panic("the mesh has an area")
+  smooth = tilt.mean(original, decoded) else panic("the mesh has an area")
+  plain = tilt.mean(original, rounded) else panic("the mesh has an area")
   expect smooth < plain / 3.0
 }

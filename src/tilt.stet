@@ -1,41 +1,40 @@
-// How far single triangles have turned, and which are too thin for that to count.
+// How far triangles have turned, and which are too thin for that to count.
 import ./grid { Tolerance }
-import ./mesh { Mesh, Position, Triangle }
-import ./normals { degrees_between }
+import ./measures {
+  Corners, all_but_rounding, area_normal, corners_in, has_no_area, is_in_line, least_height,
+}
+import ./mesh { Mesh, Triangle }
 
 // The most that a triangle may tilt, in degrees.
 pub type MaxTilt = F64 where 0.01 <= it <= 45.0, "has to be an angle from 0.01 to 45 degrees"
 
-// Figures that are equal on paper can differ in their last bits. One that's at least this much of
-// another counts as equal to it.
-pub const all_but_rounding = 1.0 - 1e-9
+// A triangle that has collapsed faces no way, so it counts as having turned this many degrees.
+const collapsed_tilt = 90.0
 
-pub type Corners = [Position; 3]
-
-pub fn corners_in(surface: Mesh, triangle: Triangle) -> Corners {
-  [a, b, c] = triangle
-  [surface.positions[a], surface.positions[b], surface.positions[c]]
-}
-
-// Returns twice the area over the longest side.
-pub fn least_height(corners: Corners) -> F64 {
-  [a, b, c] = corners
-  longest = max((b - a).length(), max((c - b).length(), (a - c).length()))
-  if longest > 0.0 { (b - a).cross(c - a).length() / longest } else { 0.0 }
-}
-
-// Returns the angle in degrees between the ways that two triangles face, or 90 if `now` has
-// collapsed.
+// Returns how many degrees a triangle has turned. It has collapsed if its corners are now in line.
 pub fn between(was: Corners, now: Corners) -> F64 {
-  if has_collapsed(now) { return 90.0 }
-  ([a, b, c], [d, e, f]) = (was, now)
-  degrees_between((b - a).cross(c - a), (e - d).cross(f - d))
+  if is_in_line(now) { collapsed_tilt } else { degrees_turned(was, now) }
 }
 
-// Corners that are in line on paper may not quite be as floats, and would then face any way at all.
-pub fn has_collapsed(corners: Corners) -> Bool {
-  [a, b, c] = corners
-  least_height(corners) <= 4.0 * F64.epsilon() * max(a.length(), max(b.length(), c.length()))
+// Returns the mean of the triangles' tilts, weighted by their original areas, or none if the
+// original has no area. Unlike `between`, this only takes a triangle to have collapsed if it has no
+// area at all.
+pub fn mean(original: Mesh, changed: Mesh) -> F64? {
+  var total = 0.0, total_weight = 0.0
+  for triangle in original.triangles {
+    (was, now) = (corners_in(original, triangle), corners_in(changed, triangle))
+    weight = area_normal(was).length()
+    degrees = if has_no_area(now) { collapsed_tilt } else { degrees_turned(was, now) }
+    total += degrees * weight
+    total_weight += weight
+  }
+
+  if total_weight > 0.0 { total / total_weight } else { none }
+}
+
+fn degrees_turned(was: Corners, now: Corners) -> F64 {
+  (before, after) = (area_normal(was), area_normal(now))
+  before.cross(after).length().atan2(before.dot(after)).to_degrees()
 }
 
 // Returns the least height that a triangle needs if it isn't to be too thin.

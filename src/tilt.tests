@@ -1,11 +1,7 @@
 import vectors { vec3 }
+import ./fixtures { peaked, roof }
 import ./plain_rounding
 import ./sample
-
-// A triangle on the x axis, with a base of 10 and its peak at this y and z.
-fn peaked(y: F64, z: F64) -> Corners {
-  [vec3(0.0, 0.0, 0.0), vec3(10.0, 0.0, 0.0), vec3(4.0, y, z)]
-}
 
 fn loose_mesh(all_corners: [Corners]) -> Mesh {
   Mesh {
@@ -38,10 +34,19 @@ test "a triangle that plain rounding puts on a slanting line has collapsed" {
   expect of_triangle(original, plain_rounding.apply(original, 1.0), [0, 1, 2]) == 90.0
 }
 
-test "the least height is over the longest side, whichever that is" {
-  [a, b, c] = peaked(3.0, 0.0)
-  expect least_height(each([a, b, c], [b, c, a], [c, a, b])) == 3.0
-  expect least_height(each([a, a, a], [a, b, b], peaked(0.0, 0.0))) == 0.0
+test "the mean tilt is in degrees, and there's none if the original has no area" {
+  expect mean(roof(1.0), roof(1.0)) == 0.0
+  expect mean(roof(0.0), roof(1.0)) is some(degrees) and degrees.is_near(45.0, 1e-9)
+
+  collapsed = sample.sheet(2, 2, (x, _) => vec3(x, 0.0, 0.0))
+  expect mean(roof(0.0), collapsed) == 90.0
+  expect mean(collapsed, roof(0.0)) is none
+}
+
+test "a triangle that's in line but has some area has collapsed, except for the mean" {
+  (was, now) = (peaked(2.0, 0.0), peaked(1e-15, 0.0))
+  expect between(was, now) == 90.0
+  expect mean(loose_mesh([was]), loose_mesh([now])) == 0.0
 }
 
 test "a triangle is too thin only if it's under the line" {

@@ -2,9 +2,10 @@
 // points and its border's, so nothing beyond a crease has a say in how finely a piece is rounded.
 import vectors { vec3 }
 import ./grid { Point, Radius }
+import ./measures { Corners, least_height }
 import ./mesh { Triangle }
 import ./pieces { Piece }
-import ./tilt { Corners, MaxTilt }
+import ./tilt { MaxTilt }
 
 // A triangle whose corners are places in a list of a piece's own points, followed by its border's.
 type Facet = [u32; 3]
@@ -57,7 +58,7 @@ pub fn TiltGoal.worst_ratio(self, originals: [Point], decoded: [Point], radius: 
   var worst = 0.0
   for facet in @facets {
     was = corners_at(originals, facet)
-    height = tilt.least_height(was)
+    height = least_height(was)
     if height + snap_slack < thin_below { continue }
 
     // A grid's radius is at least 9,998, so this is over three quarters of the limit.

@@ -1,8 +1,7 @@
 // Where the picture sees a mesh from.
 import vectors { vec3 }
+import ./measures { Direction, all_but_rounding, area_normal, corners_in, is_in_line }
 import ./mesh { Mesh }
-import ./normals { Direction, area_normal }
-import ./tilt { all_but_rounding, corners_in, has_collapsed }
 
 // A tie goes to the axis that's listed first.
 pub table Axis | direction: Direction {
@@ -19,8 +18,9 @@ pub type Viewpoint = in_front(Direction) | both_ends(Axis)
 pub fn Viewpoint.new(surface: Mesh) -> Viewpoint {
   var facing = vec3(0.0, 0.0, 0.0), areas = vec3(0.0, 0.0, 0.0)
   for triangle in surface.triangles {
-    if has_collapsed(corners_in(surface, triangle)) { continue }
-    normal = area_normal(surface, triangle)
+    corners = corners_in(surface, triangle)
+    if is_in_line(corners) { continue }
+    normal = area_normal(corners)
     facing += normal
     areas += normal.abs()
   }

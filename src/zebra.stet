@@ -1,7 +1,7 @@
 // Draws a mesh as a mirror inside a tunnel of light and dark stripes, as designers inspect panels.
 import vectors { Vec3, vec3 }
+import ./measures { Direction }
 import ./mesh { Mesh, Position }
-import ./normals { Direction }
 import ./picture { Picture }
 import ./viewpoint { Viewpoint }
 
