@@ -77,7 +77,7 @@ test "strips that are barely thick enough are held, beside creases, at their tip
     (along + vec3(-0.64, 0.48, 0.6) * (y + narrow * row) + vec3(reach, -reach, 0.0)) * tolerance
   })
 
-  thin_below = tilt.min_height(tolerance, limit)
+  thin_below = tilt.thin_below(tolerance, limit)
   expect not strips.triangles.any(triangle => tilt.is_too_thin(strips, triangle, thin_below))
   expect_round_trip(Mesh { ..strips, creases: creases_for(layout, 8) }, tolerance, limit)
 }

@@ -98,7 +98,7 @@ fn encode(input: Path, out: Path, tolerance: Tolerance, max_tilt: MaxTilt?, pict
   }
 
   // This goes to standard error, in case the panel file went to standard output.
-  thin_below = tilt.min_height(tolerance, max_tilt)
+  thin_below = tilt.thin_below(tolerance, max_tilt)
   io.print_error(report.describe(original, text, encoded, rounded, thin_below, seen_from))
 }
 

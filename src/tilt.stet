@@ -38,7 +38,7 @@ fn degrees_turned(was: Corners, now: Corners) -> F64 {
 }
 
 // Returns the least height that a triangle needs if it isn't to be too thin.
-pub fn min_height(tolerance: Tolerance, max_tilt: MaxTilt?) -> F64 {
+pub fn thin_below(tolerance: Tolerance, max_tilt: MaxTilt?) -> F64 {
   sine = if max_tilt is some(degrees) { degrees.to_radians().sin() } else { 1.0 }
   all_but_rounding * tolerance / 1000.0 / sine
 }
@@ -60,7 +60,7 @@ pub spec fn is_within(
 ) -> Bool {
   limit = max_tilt else return true
   every triangle in original.triangles {
-    is_too_thin(original, triangle, min_height(tolerance, max_tilt))
+    is_too_thin(original, triangle, thin_below(tolerance, max_tilt))
       or of_triangle(original, changed, triangle) <= limit
   }
 }
@@ -75,7 +75,7 @@ pub fn find_too_tilted(
   claim (result is none) == is_within(original, changed, tolerance, max_tilt)
 
   limit = try max_tilt
-  thin_below = min_height(tolerance, max_tilt)
+  thin_below = thin_below(tolerance, max_tilt)
   original.triangles.find_where(triangle => {
     not (is_too_thin(original, triangle, thin_below)
       or of_triangle(original, changed, triangle) <= limit)

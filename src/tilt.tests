@@ -53,7 +53,7 @@ test "a triangle is too thin only if it's under the line" {
   cases: List<(F64, MaxTilt?)> = [(0.000_1, none), (0.000_2, 30.0)]
   for (height, max_tilt) in cases {
     pair = loose_mesh([peaked(height, 0.0), peaked(0.999_99 * height, 0.0)])
-    expect pair.triangles.map(own => is_too_thin(pair, own, min_height(0.1, max_tilt)))
+    expect pair.triangles.map(own => is_too_thin(pair, own, thin_below(0.1, max_tilt)))
       == [false, true]
   }
 }

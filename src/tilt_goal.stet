@@ -54,7 +54,7 @@ pub fn for_pieces(
 // at most 1. The limit is on the mesh as it was before it was snapped, so each facet is allowed
 // less by as much as that can have turned it, and is only let off if it was surely too thin.
 pub fn TiltGoal.worst_ratio(self, originals: [Point], decoded: [Point], radius: Radius) -> F64 {
-  thin_below = tilt.min_height(F64(radius), @max_tilt)
+  thin_below = tilt.thin_below(F64(radius), @max_tilt)
   var worst = 0.0
   for facet in @facets {
     was = corners_at(originals, facet)
