@@ -45,6 +45,10 @@ pub const leaning_doors = "v 0 800 0\nv 1000 800 0\nv 1000 600 600\nv 0 600 600\
 pub const shut_door = "v 0 0 0\nv 0 1000 0\nv 0 1000 600\nv 0 0 600\nv -40 500 300\n"
   + "f 1 2 3\nf 1 3 4\nf 2 1 5\nf 3 2 5\nf 4 3 5\nf 1 4 5\nl 1 2 3 4 1\n"
 
+// Triangle 1 is 0.004 high, and triangle 3 has no area.
+pub const thin_mesh =
+  "v 0 0 0\nv 10 0 0\nv 10 10 0\nv 5 -0.004 0\nv 20 0 0\n" + "f 1 4 2\nf 1 2 3\nf 1 2 5\nf 2 5 3\n"
+
 // Ways to lay creases on a sheet. The last four cut nothing off.
 pub type Layout = across | hem | tee | cross | ring | spoked_ring | plain | rim | half | stub
 
