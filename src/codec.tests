@@ -1,6 +1,7 @@
 import vectors { Vec3, vec3 }
 import ./fixtures {
-  Layout, creased_dome, creases_for, crowded_tangle, loosened, slowly_welded, uneven_dome,
+  Face, Layout, creased_dome, creases_for, crowded_tangle, loosened, slowly_welded, tangle_of,
+  uneven_dome,
 }
 import ./mesh { sides }
 import ./obj
@@ -45,21 +46,12 @@ fn facing(surface: Mesh, triangle: Triangle) -> Vec3<F64> {
 
 test "any tangle of triangles and creases comes back within any tolerance, and any limit on tilt" (
   places: List<(i32, i16, i8)>,
-  faces: List<(u8, u8, u8, Bool)>,
+  faces: List<Face>,
   tolerance: Tolerance,
   max_tilt: MaxTilt,
 ) {
-  var tangle = Mesh { positions: [vec3(0.0, 0.0, 0.0)], triangles: [] }
-  for (x, y, z) in places {
-    tangle.positions.push(vec3(F64(x), F64(y), F64(z)) * 0.37 * tolerance)
-  }
-
-  count = u32(tangle.positions.size)
-  for (a, b, c, is_creased) in faces {
-    tangle.triangles.push([a % count, b % count, c % count])
-    if is_creased { tangle.creases.push(Edge(a % count, b % count)) }
-  }
-
+  positions = places.map(((x, y, z)) => vec3(F64(x), F64(y), F64(z)) * 0.37 * tolerance)
+  tangle = tangle_of([vec3(0.0, 0.0, 0.0)] + positions, faces)
   expect_round_trip(tangle, tolerance)
   expect_round_trip(tangle, tolerance, max_tilt)
 }
@@ -116,7 +108,7 @@ fn expect_to_decode_as_welded(original: Mesh, tolerance: Tolerance, max_tilt: Ma
 
 test "in any tangle, each vertex decodes to just where it does in the welded mesh" (
   places: List<(u8, u8)>,
-  faces: List<(u8, u8, u8, Bool)>,
+  faces: List<Face>,
   max_tilt: MaxTilt,
 ) {
   expect_to_decode_as_welded(crowded_tangle(places, faces), 0.3, none)
@@ -217,10 +209,7 @@ fn decoded_normals(original: Mesh, tolerance: Tolerance) -> List<UnitNormal> {
   shading.of_corners.map(index => shading.normals[index])
 }
 
-test "any tangle has the normals of its welded mesh" (
-  places: List<(u8, u8)>,
-  faces: List<(u8, u8, u8, Bool)>,
-) {
+test "any tangle has the normals of its welded mesh" (places: List<(u8, u8)>, faces: List<Face>) {
   tangle = crowded_tangle(places, faces)
   expect decoded_normals(tangle, 0.3) == decoded_normals(slowly_welded(tangle), 0.3)
 }

@@ -1,4 +1,4 @@
-import ./fixtures { crowded_tangle, loosened }
+import ./fixtures { Face, crowded_tangle, loosened }
 import ./mesh { Mesh }
 import ./sample
 
@@ -18,7 +18,7 @@ fn round_trip(whole: Mesh) -> List<u8> {
 
 test "any copies read back, even unused ones, or several in one triangle" (
   places: List<(u8, u8)>,
-  faces: List<(u8, u8, u8, Bool)>,
+  faces: List<Face>,
 ) {
   _ = round_trip(crowded_tangle(places, faces))
 }

@@ -2,7 +2,7 @@
 import random
 import vectors { vec3 }
 import ./grid { Grid, Point, Tolerance }
-import ./measures { Corners }
+import ./measures { Corners, corners_in }
 import ./mesh { Edge, Mesh, Position, Triangle, Vertex, sides }
 import ./pieces { Piece }
 import ./sample
@@ -85,16 +85,24 @@ fn path(cells: Size, stops: [(Int, Int)]) -> List<Edge> {
   edges
 }
 
-// Gives each triangle three vertices of its own, as an STL file does. Each crease is marked on just
-// the last triangle that has it.
-pub fn loosened(whole: Mesh) -> Mesh {
-  var loose = Mesh { positions: [], triangles: [] }, loose_sides = Map<Edge, Edge>()
-  for triangle in whole.triangles {
+// Gives each triangle three vertices of its own, as an STL file does.
+pub fn loose_mesh(all_corners: [Corners]) -> Mesh {
+  var loose = Mesh { positions: [], triangles: [] }
+  for corners in all_corners {
     first = Vertex(loose.positions.size)
-    own: Triangle = [first, first + 1, first + 2]
-    loose.triangles.push(own)
-    for vertex in triangle { loose.positions.push(whole.positions[vertex]) }
-    for k, side in sides(triangle) { loose_sides[side] = sides(own)[k] }
+    loose.triangles.push([first, first + 1, first + 2])
+    loose.positions.extend(corners)
+  }
+
+  loose
+}
+
+// Returns a mesh as loose triangles. Each crease is marked on just the last triangle that has it.
+pub fn loosened(whole: Mesh) -> Mesh {
+  loose = loose_mesh(whole.triangles.map(triangle => corners_in(whole, triangle)))
+  var loose_sides = Map<Edge, Edge>()
+  for at, triangle in whole.triangles {
+    for k, side in sides(triangle) { loose_sides[side] = sides(loose.triangles[at])[k] }
   }
 
   Mesh { ..loose, creases: whole.creases.map(crease => loose_sides[crease]) }
@@ -113,22 +121,33 @@ pub fn slowly_welded(whole: Mesh) -> Mesh {
   }
 }
 
+// A generated triangle: three numbers that pick its corners, and whether its first side is a
+// crease.
+pub type Face = (u8, u8, u8, Bool)
+
+// Returns the triangles and creases of a tangle, in which any vertices may be joined in any way.
+pub fn join_up(count: u32, faces: [Face]) -> (List<Triangle>, List<Edge>) {
+  var triangles = List<Triangle>(), creases = List<Edge>()
+  for (a, b, c, is_creased) in faces {
+    triangles.push([a % count, b % count, c % count])
+    if is_creased { creases.push(Edge(a % count, b % count)) }
+  }
+
+  (triangles, creases)
+}
+
+pub fn tangle_of(positions: [Position], faces: [Face]) -> Mesh {
+  (triangles, creases) = join_up(u32(positions.size), faces)
+  Mesh { positions, triangles, creases }
+}
+
 // A tangle whose vertices have few places to be in, so that many are copies. Some of those places
 // are very close to each other, and some are written in two ways.
-pub fn crowded_tangle(places: [(u8, u8)], faces: [(u8, u8, u8, Bool)]) -> Mesh {
+pub fn crowded_tangle(places: [(u8, u8)], faces: [Face]) -> Mesh {
   coordinates = [0.0, -0.0, 1e-9, 3.7, -3.7, 41.3]
-  var tangle = Mesh { positions: [vec3(0.0, 0.0, 0.0)], triangles: [] }
-  for (a, b) in places {
-    tangle.positions.push(vec3(coordinates[a % 6], coordinates[b % 4], coordinates[b / 4 % 3]))
-  }
-
-  count = u32(tangle.positions.size)
-  for (a, b, c, is_creased) in faces {
-    tangle.triangles.push([a % count, b % count, c % count])
-    if is_creased { tangle.creases.push(Edge(a % count, b % count)) }
-  }
-
-  tangle
+  positions =
+    places.map(((a, b)) => vec3(coordinates[a % 6], coordinates[b % 4], coordinates[b / 4 % 3]))
+  tangle_of([vec3(0.0, 0.0, 0.0)] + positions, faces)
 }
 
 pub fn points_of(whole: Mesh, tolerance: Tolerance) -> List<Point> {

@@ -1,3 +1,5 @@
+import ./fixtures { Face, tangle_of }
+
 const square = "v 0 0 0\nv 1 0 0\nv 1 1 0.25\nv 0 1 -3\nf 1 2 3\nf 3 4 1\nl 1 3\n"
 
 test "a mesh is written as it was read" {
@@ -186,24 +188,13 @@ test "wherever a block of the file turns to zeros, the mesh is read whole or ref
   }
 }
 
-test "any mesh is written with all of its digits" (
-  bits: List<(u64, u64, u64)>,
-  faces: List<(u8, u8, u8, Bool)>,
-) {
-  var written = Mesh { positions: [vec3(0.1 + 0.2, 5e-324, F64.max_value())], triangles: [] }
-  for (x, y, z) in bits {
-    position = vec3(F64.from_bits(x), F64.from_bits(y), F64.from_bits(z))
-    if [position.x, position.y, position.z].all(number => number.is_finite()) {
-      written.positions.push(position)
-    }
-  }
+test "any mesh is written with all of its digits" (bits: List<(u64, u64, u64)>, faces: List<Face>) {
+  drawn = bits.map(((x, y, z)) => vec3(F64.from_bits(x), F64.from_bits(y), F64.from_bits(z)))
+  extreme = vec3(0.1 + 0.2, 5e-324, F64.max_value())
+  var written = tangle_of([extreme] + drawn.filter(position => position.is_finite()), faces)
 
-  count = u32(written.positions.size)
-  for (a, b, c, is_creased) in faces {
-    written.triangles.push([a % count, b % count, c % count])
-    if is_creased and a % count != b % count { written.creases.push(Edge(a % count, b % count)) }
-  }
-
+  // OBJ text can't have a crease from a vertex to itself.
+  written.creases.retain(crease => crease.low != crease.high)
   expect parse(write(written)) == written
 }
 

@@ -1,4 +1,4 @@
-import ./fixtures { Layout, creases_for, points_of, uneven_dome }
+import ./fixtures { Face, Layout, creases_for, join_up, points_of, uneven_dome }
 import ./mesh { Vertex }
 
 // Returns the normal that each corner names, as it's printed.
@@ -119,17 +119,9 @@ fn expect_as_modeled(points: [Point], triangles: [Triangle], creases: [Edge]) {
 }
 
 // So few points make for many shared edges, and small coordinates for many sums of nothing.
-test "any tangle's normals are the slow model's" (
-  places: [(u8, u8, u8); 7],
-  faces: List<(u8, u8, u8, Bool)>,
-) {
+test "any tangle's normals are the slow model's" (places: [(u8, u8, u8); 7], faces: List<Face>) {
   points: List<Point> = places.map(((x, y, z)) => [x % 3, y % 3, z % 3])
-  var triangles = List<Triangle>(), creases = List<Edge>()
-  for (a, b, c, is_creased) in faces {
-    triangles.push([a % 7, b % 7, c % 7])
-    if is_creased { creases.push(Edge(a % 7, b % 7)) }
-  }
-
+  (triangles, creases) = join_up(7, faces)
   expect_as_modeled(points, triangles, creases)
 }
 

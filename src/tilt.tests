@@ -1,18 +1,7 @@
 import vectors { vec3 }
-import ./fixtures { peaked, roof }
+import ./fixtures { loose_mesh, peaked, roof }
 import ./plain_rounding
 import ./sample
-
-fn loose_mesh(all_corners: [Corners]) -> Mesh {
-  Mesh {
-    positions: all_corners.flat_map(corners => corners.list()),
-    triangles: List.filled_by(all_corners.size, at => [
-      u32(3 * at),
-      u32(3 * at + 1),
-      u32(3 * at + 2),
-    ]),
-  }
-}
 
 test "a tilt runs from 0 to 180 degrees, and a collapse counts as 90" {
   (now, degrees) = each(

@@ -1,4 +1,6 @@
-import ./fixtures { leaning_doors, shut_door, upright_doors }
+import arrays
+import ./fixtures { leaning_doors, loose_mesh, shut_door, upright_doors }
+import ./mesh { Position }
 import ./obj
 
 expect Viewpoint(obj.parse(upright_doors)) == :both_ends(:z)
@@ -8,17 +10,9 @@ expect Viewpoint(obj.parse(shut_door)) == :both_ends(:x)
 type Point = [Int; 3]
 
 // The coordinates are in tenths, and away from zero, so areas that tie on paper don't as floats.
-fn in_tenths(triangles: [[Point; 3]]) -> Mesh {
-  var loose = Mesh { positions: [], triangles: [] }
-  for corners in triangles {
-    first = u32(loose.positions.size)
-    loose.triangles.push([first, first + 1, first + 2])
-    for [x, y, z] in corners {
-      loose.positions.push(vec3(F64(x + 7), F64(y + 130), F64(z - 4000)) / 10)
-    }
-  }
-
-  loose
+fn in_tenths(point: Point) -> Position {
+  [x, y, z] = point
+  vec3(F64(x + 7), F64(y + 130), F64(z - 4000)) / 10
 }
 
 // Twice the area of a triangle's shadow along an axis, which is negative if it faces away.
@@ -39,7 +33,7 @@ fn expect_rule(triangles: [[Point; 3]]) {
   total = max(totals[0], max(totals[1], totals[2]))
   best: Axis = if totals[2] == total { :z } else if totals[1] == total { :y } else { :x }
 
-  found = Viewpoint(in_tenths(triangles))
+  found = Viewpoint(loose_mesh(triangles.map(corners => arrays.map(corners, in_tenths))))
   if 4 * sum.sum(part => part * part) > total * total {
     expected = vec3(F64(sum[0]), F64(sum[1]), F64(sum[2])).normalize_or_zero()
     expect found is :in_front(direction) and (direction - expected).length() < 1e-9

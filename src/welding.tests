@@ -1,5 +1,5 @@
 import vectors { vec3 }
-import ./fixtures { crowded_tangle, slowly_welded }
+import ./fixtures { Face, crowded_tangle, slowly_welded }
 
 test "equal numbers make a copy, and close ones don't" {
   welding = Welding([
@@ -15,10 +15,7 @@ test "equal numbers make a copy, and close ones don't" {
   expect welding.has_copies() and not Welding.apart(6).has_copies()
 }
 
-test "any tangle is welded as the slow model welds it" (
-  places: List<(u8, u8)>,
-  faces: List<(u8, u8, u8, Bool)>,
-) {
+test "any tangle is welded as the slow model welds it" (places: List<(u8, u8)>, faces: List<Face>) {
   tangle = crowded_tangle(places, faces)
   expect Welding(tangle.positions).weld(tangle) == slowly_welded(tangle)
 }
