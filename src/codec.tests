@@ -115,7 +115,7 @@ test "in any tangle, each vertex decodes to just where it does in the welded mes
   expect_to_decode_as_welded(crowded_tangle(places, faces), 0.3, max_tilt)
 }
 
-test "so do loose triangles, with any layout of creases marked on one side" {
+test "loose triangles decode as the welded mesh does, with any creases marked on one side" {
   dome = Mesh { ..uneven_dome(16), creases: creases_for(each(Layout.all), 16) }
   expect_to_decode_as_welded(loosened(dome), 0.0164, each(limits))
 }
@@ -180,7 +180,7 @@ test "a dent doesn't get past a junction, or a second crease one edge away" {
   expect_dent_to_stay(:hem, (_, y) => if up > 0 { y > 8 } else { y < 9 })
 }
 
-test "nor does one that squeezes the triangles beside a crease" {
+test "a dent that squeezes the triangles beside a crease doesn't get past it" {
   layout = each(Layout.across, :hem)
   dome = Mesh { ..uneven_dome(16), creases: creases_for(layout, 16) }
   var dented = copy dome
@@ -214,7 +214,7 @@ test "any tangle has the normals of its welded mesh" (places: List<(u8, u8)>, fa
   expect decoded_normals(tangle, 0.3) == decoded_normals(slowly_welded(tangle), 0.3)
 }
 
-test "so do loose triangles, whichever side their creases are marked on" {
+test "loose triangles have the welded mesh's normals, whichever side a crease is marked on" {
   dome = Mesh { ..uneven_dome(8), creases: creases_for(each(Layout.all), 8) }
   loose = loosened(Mesh { ..dome, triangles: each(dome.triangles, dome.triangles.reversed()) })
   expect decoded_normals(loose, 0.1) == decoded_normals(slowly_welded(loose), 0.1)
@@ -286,14 +286,15 @@ test "a saved file still decodes to exactly the same mesh" {
   expect crc.crc32(0, obj.write(decode(saved_fender))) == 0xe167b8c6
 }
 
-// This is the mesh of main.tests' two patches, at 0.5, from before meshes were welded.
+// This is the mesh of the two patches in commands/seams.tests, at 0.5, from before meshes were
+// welded.
 const saved_open_seam: [u8] = embed "../test/open_seam.sbp"
 
-test "so does one whose seam was coded apart" {
+test "a saved file from before welding still decodes to exactly the same mesh" {
   expect crc.crc32(0, obj.write(decode(saved_open_seam))) == 0x062f6500
 }
 
-test "both get one normal for each vertex, or two along the fender's crease" {
+test "saved files get one normal for each vertex, or two along the fender's crease" {
   (saved, split_count) = each((saved_fender, 61), (saved_open_seam, 0))
   (decoded, shading) = decode_with_normals(saved)
   expect obj.parse(obj.write(decoded, shading)) == decode(saved)

@@ -12,7 +12,7 @@ test "decoding after each anchor shows that the next went to the mesh's greatest
   expect_anchors_at_greatest_errors(each(uneven_dome(30), creased_dome(40)))
 }
 
-test "the same is true around junctions, closed loops and the end of a crease" {
+test "each anchor goes to the greatest error around junctions, loops and the end of a crease" {
   creases = creases_for(each(Layout.cross, :spoked_ring, :half), 48)
   expect_anchors_at_greatest_errors(Mesh { ..uneven_dome(48), creases })
 }
@@ -21,7 +21,7 @@ fn goals_for(whole: Mesh, max_tilt: MaxTilt) -> List<TiltGoal> {
   tilt_goal.for_pieces(pieces_of(whole), whole.triangles, whole.positions.size, max_tilt)
 }
 
-test "and with a limit on tilt that takes a finer step" {
+test "each anchor goes to the greatest error when a limit on tilt takes a finer step" {
   dome = Mesh { ..uneven_dome(48, seed: 5), creases: creases_for(:stub, 48) }
   (all_pieces, originals, goals) = (pieces_of(dome), points_of(dome, 0.1), goals_for(dome, 1.2))
   expect encode(all_pieces, originals, radius, goals)[1].offsets.step

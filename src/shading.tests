@@ -125,7 +125,7 @@ test "any tangle's normals are the slow model's" (places: [(u8, u8, u8); 7], fac
   expect_as_modeled(points, triangles, creases)
 }
 
-test "so are a dome's, with any layout of creases" {
+test "a dome's normals are the slow model's, with any layout of creases" {
   dome = uneven_dome(8)
   expect_as_modeled(points_of(dome, 0.1), dome.triangles, creases_for(each(Layout.all), 8))
 }

@@ -3,7 +3,7 @@ import ./grid { squared_distance }
 import ./mesh { Edge, Triangle }
 import ./pieces
 
-test "offsets, worked by hand" {
+test "a triangle's offsets are those that were worked out by hand" {
   triangle = pieces.split(3, [[0, 1, 2]], [])
   offsets = Frame(triangle[0]).round_offsets([[0, 0, 9], [100, 0, 9], [0, 30, 9]], [], 3)
 
@@ -12,7 +12,7 @@ test "offsets, worked by hand" {
   expect offsets.first_anchor == [0, 0, 9]
 }
 
-test "the finest step loses nothing" {
+test "the finest step loses nothing on a dome" {
   dome = each(uneven_dome(8), creased_dome(8))
   originals = points_of(dome, 0.1)
   for piece in pieces_of(dome) {
@@ -23,7 +23,7 @@ test "the finest step loses nothing" {
   }
 }
 
-test "it loses something at a hub, which a ribbon magnifies unless it's repaid" {
+test "the finest step loses something at a hub, which a ribbon magnifies unless it's repaid" {
   (blades, last) = (u32(8000), u32(8200))
   var triangles = List<Triangle>()
   for at in 1..last {

@@ -20,7 +20,7 @@ test "a length that's off by a last decimal isn't 1" {
   expect not rounds_a_unit_vector(0, 0, 0)
 }
 
-test "any other sum is scaled to length 1" (x: Int, y: Int, z: Int, scale: Int) {
+test "any sum but zero is scaled to length 1" (x: Int, y: Int, z: Int, scale: Int) {
   facing: Facing = [i128(x) * scale, i128(y) * scale, z]
   normal = UnitNormal.along(facing) else {
     expect facing == [0, 0, 0]

@@ -74,7 +74,7 @@ test "whichever two of a command's files are one, by any names, it's refused and
   })
 }
 
-test "however else the picture fails to be written, the new panel file is left" {
+test "if the picture's path can't be written, the new panel file is left" {
   picture = each("folder", "missing/a.png", "in.obj/a.png", "circle", "locked.png", "a".repeat(300))
   on_machine(() => {
     for name in ["in.obj", "out.sbp", "folder/other"] { write_file(name, thin_mesh) }
