@@ -2,36 +2,15 @@
 """Has the built program decode large and awkward meshes with normals, and works each normal out
 again from the printed text, in exact decimal arithmetic."""
 import math
-import os
 import random
-import subprocess
 from collections import defaultdict
-from decimal import Decimal, getcontext
-from pathlib import Path
 
-getcontext().prec = 100
-random.seed(1)
-
-
-def run(arguments):
-    """Returns what the program printed on standard output."""
-    done = subprocess.run([os.environ["PROGRAM"], *arguments.split()], capture_output=True)
-    assert done.returncode == 0, done
-    return done.stdout.decode()
-
-
-def read_lines(text, keyword):
-    return [line.split()[1:] for line in text.splitlines() if line.startswith(keyword + " ")]
-
-
-def obj_text(positions, triangles):
-    lines = ["v %s %s %s\n" % tuple(position) for position in positions]
-    return "".join(lines + [f"f {a + 1} {b + 1} {c + 1}\n" for a, b, c in triangles])
+from support import meshes
+from support.program import decode, encode
 
 
 def facing(a, b, c):
-    u, v = [q - p for p, q in zip(a, b)], [q - p for p, q in zip(a, c)]
-    return [u[k - 2] * v[k - 1] - u[k - 1] * v[k - 2] for k in range(3)]
+    return meshes.cross([q - p for p, q in zip(a, b)], [q - p for p, q in zip(a, c)])
 
 
 def printed(vector):
@@ -48,11 +27,11 @@ def corner_normals(original, decoded):
     firsts = {}
     places = [
         firsts.setdefault(tuple(map(float, words)), at)
-        for at, words in enumerate(read_lines(original, "v"))
+        for at, words in enumerate(original.positions)
     ]
-    points = [[Decimal(x) for x in words] for words in read_lines(decoded, "v")]
-    faces = [[places[int(v) - 1] for v in words] for words in read_lines(decoded, "f")]
-    creases = {frozenset(places[int(v) - 1] for v in words) for words in read_lines(decoded, "l")}
+    points = decoded.exact_positions()
+    faces = [[places[vertex] for vertex in triangle] for triangle in decoded.triangles]
+    creases = {frozenset(places[vertex] for vertex in crease) for crease in decoded.creases}
     facings = [facing(*(points[place] for place in face)) for face in faces]
 
     along = defaultdict(list)
@@ -78,42 +57,42 @@ def corner_normals(original, decoded):
 
 def check(name, original, tolerance):
     """The text with normals is the text without them, plus just the model's normals."""
-    Path("in.obj").write_text(original)
-    run(f"encode in.obj -t {tolerance} -o coded.sbp")
-    plain = run("decode coded.sbp -o /dev/stdout")
+    panel = encode(original, tolerance).panel
+    plain = meshes.parse(decode(panel))
 
-    numbers, normals, faces = {}, corner_normals(original, plain), []
-    for face in read_lines(plain, "f"):
-        faces.append([f"{v}//{numbers.setdefault(next(normals), len(numbers) + 1)}" for v in face])
-    expected = [["v", *words] for words in read_lines(plain, "v")]
-    expected += [["vn", normal] for normal in numbers] + [["f", *face] for face in faces]
-    expected += [["l", *words] for words in read_lines(plain, "l")]
-    text = run("decode --normals coded.sbp -o /dev/stdout")
-    assert text == "".join(" ".join(words) + "\n" for words in expected), name
+    numbers, normals, faces = {}, corner_normals(original, plain), ""
+    for triangle in plain.triangles:
+        named = [numbers.setdefault(next(normals), len(numbers) + 1) for _ in triangle]
+        faces += "f %s %s %s\n" % tuple(f"{v + 1}//{n}" for v, n in zip(triangle, named))
+    vertices = meshes.Mesh(plain.positions, [], []).text()
+    creases = meshes.Mesh([], [], plain.creases).text()
+    listed = "".join(f"vn {normal}\n" for normal in numbers)
+    assert decode(panel, "--normals") == vertices + listed + faces + creases, name
 
-    for words in read_lines(text, "vn"):
-        assert abs(math.hypot(*map(float, words)) - 1) < 0.87e-6, (name, words)
+    for normal in numbers:
+        assert abs(math.hypot(*map(float, normal.split())) - 1) < 0.87e-6, (name, normal)
 
 
-fender = run("sample -o /dev/stdout")
-check("fender", fender, "0.2")
+def tangle(rng, reach, size, exponent):
+    """Random triangles, with some vertices copied and some triangles listed again back to front."""
+    positions = [
+        tuple(f"{reach + rng.uniform(-size, size):.4f}e{exponent}" for _ in range(3))
+        for _ in range(90)
+    ]
+    triangles = [tuple(rng.choices(range(100), k=3)) for _ in range(1500)]
+    triangles += [triangle[::-1] for triangle in triangles[:300]]
+    return meshes.Mesh(positions + positions[:10], triangles, [])
 
-vertices = read_lines(fender, "v")
-loose = [vertices[int(v) - 1] for face in read_lines(fender, "f") for v in face]
-check("loose", obj_text(loose, [range(at, at + 3) for at in range(0, len(loose), 3)]), "0.2")
 
-blades = 30_000
-rim = [(math.cos(6 * i / blades), math.sin(6 * i / blades), 0) for i in range(blades + 1)]
-check("fan", obj_text([(0, 0, 1)] + rim, [(0, i + 1, i + 2) for i in range(blades)]), "0.0001")
+def check_tangles():
+    """Floats would lose these normals' last decimals, and leave something of sums that cancel."""
+    rng = random.Random(1)
+    for exponent in (-30, 0, 29):
+        for reach, size in ((999_999_000, 3), (0, 999_999_000)):
+            check(("tangle", exponent, reach), tangle(rng, reach, size, exponent), f"1e{exponent}")
 
-# Floats would lose these normals' last decimals, and leave something of the sums that cancel.
-for exponent in (-30, 0, 29):
-    for reach, size in ((999_999_000, 3), (0, 999_999_000)):
-        positions = [
-            [f"{reach + random.uniform(-size, size):.4f}e{exponent}" for _ in range(3)]
-            for _ in range(90)
-        ]
-        positions += positions[:10]
-        triangles = [random.choices(range(100), k=3) for _ in range(1500)]
-        triangles += [triangle[::-1] for triangle in triangles[:300]]
-        check(("tangle", exponent, reach), obj_text(positions, triangles), f"1e{exponent}")
+
+check("fender", meshes.fender(), "0.2")
+check("loose", meshes.loose(meshes.fender()._replace(creases=[])), "0.2")
+check("fan", meshes.fan(30_000, number_format="%s"), "0.0001")
+check_tangles()
