@@ -1,5 +1,6 @@
 """Meshes as OBJ text, and the large and awkward ones that the scripts use."""
 import math
+import random
 from decimal import Decimal, getcontext
 from typing import NamedTuple
 
@@ -54,6 +55,22 @@ def fan(blades, number_format="%.6f"):
     rim = [(math.cos(6 * i / blades), math.sin(6 * i / blades), 0) for i in range(blades + 1)]
     triangles = [(0, i + 1, i + 2) for i in range(blades)]
     return from_numbers([(0, 0, 1)] + rim, triangles, number_format=number_format)
+
+
+def scan(columns, rows):
+    """An unevenly spaced sheet with holes, whose triangles are in no order."""
+    rng, positions, triangles = random.Random(1), [], []
+    for row in range(rows):
+        for column in range(columns):
+            x, y = column + 0.4 * rng.random(), row + 0.4 * rng.random()
+            here, above = len(positions), len(positions) + columns
+            positions.append((x, y, 20 * math.sin(x / 40) * math.cos(y / 50)))
+            if row + 1 < rows and column + 1 < columns:
+                triangles.append((here, here + 1, above))
+                if rng.random() < 0.9:
+                    triangles.append((above + 1, above, here + 1))
+    rng.shuffle(triangles)
+    return from_numbers(positions, triangles)
 
 
 def in_patches(whole, patch_size):
