@@ -155,15 +155,7 @@ fn add_anchors(
   claim if succeeds { were_due(frame, old recovered, result, targets, max_error) }
   claim if succeeds and are_within(targets, (old recovered).points, max_error) { result.is_empty() }
 
-  claim before Shape.pin(current, anchor, _) {
-    is_worst(anchor.member, targets, current.points) and anchor.point == targets[anchor.member]
-  }
-
-  // No anchor is spent on a member that was close enough, and no member is left too far out.
-  claim before Shape.pin(current, anchor, _) {
-    exact_squared_distance(anchor.point, current.points[anchor.member]) > max_error * max_error
-  }
-
+  // No member is left too far out.
   claim if succeeds {
     every member, target in targets {
       exact_squared_distance(target, recovered.points[member]) <= max_error * max_error

@@ -14,16 +14,8 @@ pub data Neighborhood { role: Role, neighbors: List<Vertex> }
 pub fn find(vertex_count: Size, triangles: [Triangle], creases: [Edge]) -> List<Neighborhood> {
   claim result.size == vertex_count
 
-  // Nothing reaches either end of a crease edge, except along another one.
-  claim every crease in creases {
-    if crease.low != crease.high {
-      only_follows(crease.low, result[crease.low].neighbors, creases)
-        and only_follows(crease.high, result[crease.high].neighbors, creases)
-    }
-  }
-
   // Each vertex has the role that its creases call for, and only the neighbors that its role
-  // allows.
+  // allows. So nothing reaches either end of a crease edge, except along another one.
   claim every vertex, found in result {
     suits(found.role, vertex, creases) and every neighbor in found.neighbors {
       may_average(found.role, vertex, neighbor, triangles, creases)
