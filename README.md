@@ -1,8 +1,12 @@
 # Smooth Body Panel Coder
 
-Compresses a triangle mesh so that its reflections stay smooth. Plain rounding of coordinates covers a panel with ripples. This rounds each vertex's offset from the average of its neighbors instead, which turns the error into gentle bends. The decoder recovers the shape with an integer iterative solver, and the encoder adds anchors, one at a time, until every vertex is within your tolerance.
+This is a command that compresses a triangle mesh, such as a car's body panel, so that its reflections stay smooth. Designers judge a panel by its reflections, and plain rounding of coordinates covers those with ripples. This program rounds each vertex's offset from the average of its neighbors instead, which turns the error into gentle bends.
 
-## Running it
+You choose a tolerance, which is how far a vertex may move. The encoder places a few vertices precisely, as anchors, until all the rest are within it. You get your triangles back exactly, and nothing is smoothed across an edge that you've marked as a crease.
+
+## Getting started
+
+From the top of the project, these commands build the program, write a sample fender, compress it and decode it again.
 
     stet build -o tmp/panel
     cd tmp
@@ -18,33 +22,26 @@ Compresses a triangle mesh so that its reflections stay smooth. Plain rounding o
     smooth coder:   greatest error 0.1983, mean tilt 0.03897 degrees
     worst tilt: plain rounding 5.111 degrees at triangle 11000, smooth coder 0.3166 degrees at triangle 22209
 
-A triangle's tilt is the angle between the way it faces in your file and the way it faces afterwards, or 90 degrees if it collapses. Triangles are numbered from 1, in your file's order. fender.png shows striped reflections in the original, in plain rounding at the same tolerance, and in the decoded mesh.
+The report compares the result with plain rounding at the same tolerance. A triangle's tilt is the angle between the way it faces in your file and the way it faces afterwards, or 90 degrees if it collapses. Triangles are numbered from 1, in your file's order.
 
-The input is a Wavefront OBJ file of triangles, and the tolerance is a straight-line distance in its units. To mark a crease, list its vertices on an `l` line, as in `l 4 5 6`.
+Open fender.png to see striped reflections in the original, in plain rounding and in the decoded mesh. Before you rely on the program for your own panels, read its [limits](#limits).
 
-Vertices whose three coordinates read as equal numbers are copies of one point, as along a seam between patches, or where parts only touch. `20` equals `2e1`, and `-0` equals `0`. **Vertices that are merely close stay separate,** so a seam between those can open by up to twice the tolerance. The coder works on the welded mesh, in which each later copy is replaced by the first. So a seam stays shut, and is smoothed across unless it's marked as a crease on either patch. The anchors, errors, tilts and picture are the welded mesh's. You still get back all of your vertices, triangles and creases, with your own numbers, and the report's counts and bits per vertex go by your file.
+## Commands and options
 
-If a line break is lost, so that a face or a crease runs onto a `vn`, `vt` or `s` line and gives it too many words, the file is refused. After a name or a comment, as in `g doorf 1 3 4`, a lost face can't be told from text, so it's passed over without a word. So is one after any other keyword that isn't read, or one that leaves few enough words, as in `vt 0l 1 3`.
+Each command needs `-o` or `--out`, which names the file to write.
 
-A file that's cut short in its last line may still be valid, with a wrong triangle or vertex. So if the input's last byte isn't a line feed, it's encoded as usual, and the report ends with this warning. **A cut between lines can't be seen.**
+| Command | Option | What it does |
+|-|-|-|
+| `encode MESH` | | It compresses an OBJ mesh into a panel file. |
+| | `-t`, `--tolerance DISTANCE` | This is required. It's how far a vertex may move, in a straight line and in the mesh's own units. |
+| | `--max-tilt DEGREES` | It limits how far a triangle may tilt. |
+| | `-p`, `--picture PATH` | It draws the reflections in a PNG file. |
+| `decode PANEL` | | It turns a panel file back into an OBJ mesh. |
+| | `--normals` | It gives each corner a normal. |
+| `sample` | | It writes a fender, in millimeters, as an OBJ mesh. |
+| | `--rows N` | It sets the number of rows of triangles, which is 80 by default. |
 
-    warning: no final line break, so the input may be cut short
-
-An evenly spaced mesh like the sample takes 2 or 3 bits per vertex. An uneven one like a scan takes about 35, and more if its triangles are in no order. Copies add little: the sample takes 5,196 bytes as loose triangles, and a copy along a seam between patches takes about a byte. On four cores, meshes of 30,000 to 100,000 vertices took 1 to 10 seconds to encode, and those of a million took 30 to 90 seconds and 800 MB. Decoding takes about a third as long.
-
-## Where the picture is seen from
-
-The view goes by your original's triangles as the picture has them: welded, wound alike and without repeats.
-
-1. For each of the x, y and z axes, the triangles' areas as seen along it are added up, hidden or not, whichever way they face. The best axis has the most. A tie goes to z, and then y.
-2. The ways that the triangles face are added up, weighted by area. If that sum's length is more than half of the best axis's total, the mesh is seen from where the sum points. The picture has two rows, one for each direction of stripes.
-3. Otherwise it's seen from both ends of the best axis, as a closed door or a left and right pair usually is. The picture has four rows at one scale: the two directions of stripes from the positive end, and then the two from the negative end. The report then adds a line like this:
-
-       picture: from +z, then from -z
-
-**What's hidden or edge-on from there isn't shown.** To see such a panel, encode it by itself. In a two-row picture, a panel that's about four of its lengths in front of another gets distorted stripes, so encode that by itself too.
-
-## Limiting tilt
+### Limiting tilt
 
     ./panel encode fender.obj --tolerance 0.2 --max-tilt 0.1 -o fender.sbp
 
@@ -61,9 +58,9 @@ The worst tilts leave those out, and the means count them. With no limit, the re
 | The sample fender | 4,581 | 4,842 | 6,366 |
 | An unevenly spaced door with a 2 mm fillet, of 5,100 vertices | 11,765 | 14,315 | 20,067 |
 
-With any limit, creases are stored as precisely as anchors, which is all that the fender pays for at 1 degree or more. Each surface between creases is rounded more finely only if it needs to be, but then all over, so its narrowest triangles set the price. Halving the limit from there adds about 3 bits per vertex to an uneven mesh, and less to an even one. On meshes of half a million to a million vertices, a limit added up to a third to the time that it takes to encode, and a tenth to the memory. One whose surface had to be tried many times took twice as long.
+With any limit, creases are stored as precisely as anchors, which is all that the fender pays for at 1 degree or more. Each surface between creases is rounded more finely only if it needs to be, but then all over, so its narrowest triangles set the price. Halving the limit from there adds about 3 bits per vertex to an uneven mesh, and less to an even one.
 
-## Normals for your own viewer
+### Normals for your own viewer
 
     ./panel decode fender.sbp --normals -o decoded.obj
 
@@ -75,15 +72,72 @@ This writes `vn` lines between the vertices and the faces, and each corner names
     …
     f 1//1 2//2 163//3
 
-A corner's normal is the sum of the ways that the decoded triangles around its point face, weighted by area and scaled to length 1. A triangle faces the side from which its corners run counterclockwise. Copies count as one point, so a seam doesn't show. **Creases stay sharp.** Nor are normals smoothed between parts that only touch at a point, across an edge that three or more triangles share, or between triangles that are wound against each other. A triangle that has the same point twice is beside no other.
+A corner's normal is the sum of the ways that the decoded triangles around its point face, weighted by area and scaled to length 1. A triangle faces the side from which its corners run counterclockwise. Vertices at one place count as one point, so a seam doesn't show. **Creases stay sharp.** Nor are normals smoothed between parts that only touch at a point, across an edge that three or more triangles share, or between triangles that are wound against each other. A triangle that has the same point twice is beside no other.
 
 If the sum comes to nothing, as on a triangle that's listed again back to front, the corner faces as its own triangle does, or gets `0 0 1` if that has no area. Numbers have up to six decimals. Normals that print the same are written once, in the order that corners first use them.
 
-It works on any panel file. But one from before meshes were welded doesn't say which vertices are copies, so its seams still show until you encode the original again. On a fender of a million vertices, normals took decoding from 11 seconds and 540 MB to 13 seconds and 650 MB, and doubled the text.
+### Where the picture is seen from
+
+The view goes by your original's triangles as the picture has them: [welded](#preparing-a-mesh), wound alike and without repeats.
+
+1. For each of the x, y and z axes, the triangles' areas as seen along it are added up, hidden or not, whichever way they face. The best axis has the most. A tie goes to z, and then y.
+2. The ways that the triangles face are added up, weighted by area. If that sum's length is more than half of the best axis's total, the mesh is seen from where the sum points. The picture has two rows, one for each direction of stripes.
+3. Otherwise it's seen from both ends of the best axis, as a closed door or a left and right pair usually is. The picture has four rows at one scale: the two directions of stripes from the positive end, and then the two from the negative end. The report then adds a line like this:
+
+       picture: from +z, then from -z
+
+## Preparing a mesh
+
+The input is a Wavefront OBJ file of triangles. To mark a crease, list its vertices on an `l` line, as in `l 4 5 6`. Each step has to follow the edge of a triangle.
+
+Vertices whose three coordinates read as equal numbers are copies of one point, as along a seam between patches, or where parts only touch. `20` equals `2e1`, and `-0` equals `0`. The coder works on the welded mesh, in which each later copy is replaced by the first. So a seam stays shut, and is smoothed across unless it's marked as a crease on either patch. The anchors, errors, tilts and picture are the welded mesh's. You still get back all of your vertices, triangles and creases, with your own numbers, and the report's counts and bits per vertex go by your file.
+
+A file that looks damaged is refused, with the number of the line. For example, a lost line break may run a face or a crease onto a `vn`, `vt` or `s` line, and give it too many words. NOTES.md has the exact rules.
+
+A file that's cut short in its last line may still be valid, with a wrong triangle or vertex. So if the input's last byte isn't a line feed, it's encoded as usual, and the report ends with this warning.
+
+    warning: no final line break, so the input may be cut short
+
+## Size and speed
+
+An evenly spaced mesh like the sample takes 2 or 3 bits per vertex. An uneven one like a scan takes about 35, and more if its triangles are in no order. Copies add little: the sample takes 5,196 bytes as loose triangles, and a copy along a seam between patches takes about a byte. On four cores, meshes of 30,000 to 100,000 vertices took 1 to 10 seconds to encode, and those of a million took 30 to 90 seconds and 800 MB. Decoding takes about a third as long.
+
+On meshes of half a million to a million vertices, a limit on tilt added up to a third to the time that it takes to encode, and a tenth to the memory. One whose surface had to be tried many times took twice as long. On a fender of a million vertices, normals took decoding from 11 seconds and 540 MB to 13 seconds and 650 MB, and doubled the text.
+
+## Limits
+
+**The input**
+- Only positions, triangles and creases are kept. Normals, textures, colors and groups are dropped, and a face that isn't a triangle is refused.
+- The tolerance has to be from 1e-30 to 1e30, and no coordinate may be more than a billion times it.
+- Some damage can't be seen. A file that's cut between lines is encoded as it is. A face or a crease is passed over without a word if it has run onto a comment, or onto any line but a `v`, `f`, `l`, `vn`, `vt` or `s` line, as in `g doorf 1 3 4`. So is one that leaves few enough words on a `vn`, `vt` or `s` line, as in `vt 0l 1 3`.
+
+**The shape**
+- Encoding a decoded mesh moves it again, so always encode from the original.
+- Very long, thin triangles can put spokes in the reflections, and `--max-tilt` can remove them.
+- Vertices that are merely close stay separate, so a seam between them can open by up to twice the tolerance. A seam can also open if its two sides are divided differently.
+- A crease that stops in mid-panel cuts nothing off, so the shape and the normals may be smoothed around its tip, which may leave a slight dimple. A crease of one edge, with both ends in mid-panel, doesn't show in the normals at all.
+- A strip that's one edge wide between two creases, such as a hem, may lean, within the tolerance and any limit on tilt.
+- `--max-tilt` doesn't hold triangles that are [too thin](#limiting-tilt).
+- `--normals` works on any panel file. But one from before meshes were welded doesn't say which vertices are copies, so its seams still show until you encode the original again.
+
+**The report and the picture**
+- The mean tilt is weighted by area, so it can be low even if many small triangles tilt a long way.
+- The printed tilt of a tiny triangle may be well off if it's hundreds of millions of tolerances from zero.
+- The picture doesn't show a panel that's hidden or edge-on from where it's seen. To see such a panel, encode it by itself.
+- In a two-row picture, a panel that's about four of its lengths in front of another gets distorted stripes, so encode it by itself.
+
+**Time and memory**
+- The picture is slow on a mesh of many layers. A stack of 400 plates took 33 seconds.
+- `sample --rows 2000` takes about 1.5 GB, and that grows with the square of the rows.
+- `decode` doesn't limit its memory. A small file can stand for a huge mesh, so a forged one can take gigabytes before it's refused.
 
 ## What's proved, checked and tested
 
-**Proved,** for any run that succeeds, with a limit on tilt or without.
+`stet prove --thorough` checks the proofs, and `stet test --thorough --scripts` runs the tests.
+
+### Proved
+
+These hold for any run that succeeds, with a limit on tilt or without.
 - **Reading.** The mesh has a vertex for each `v` line, a triangle for each `f` line and a crease edge for each step of an `l` line, in order and as they're written. Each coordinate is a finite number, and isn't just the `1.` of a word such as `1.#QNAN0`, which is how Windows prints a missed one. Any other `#` starts a comment, even in the middle of a word. That no other line hides part of the mesh is only tested.
 - **Seams.** Vertices that go in at the same place come back at exactly the same place, and no others are welded. A crease that's marked on any copies is a crease of the welded mesh.
 - **Creases.** Where creases cut off part of a mesh, you can move the vertices inside that part as you like, short of making or parting copies. The creases and the rest of the mesh still decode to exactly the same points. That's true of any layout, with junctions and closed loops.
@@ -98,14 +152,17 @@ It works on any panel file. But one from before meshes were welded doesn't say w
 Those proofs share some gaps:
 - The ones about shape are in the coder's integer grid, whose unit is a ten-thousandth of the tolerance or less. Converting to and from that grid is only checked and tested.
 - It's only tested that the coder and the normals are handed the welded mesh and its creases, that the report is handed the decoded mesh, and that the report and the normals are printed correctly.
-- A crease that stops in mid-panel cuts nothing off, so the shape and the normals may be smoothed around its tip. A crease of one edge, with both ends in mid-panel, doesn't show in the normals at all.
+- The ones about moving part of a mesh need creases that cut that part off, and one that stops in mid-panel doesn't.
 
-**Checked on every run.** It's proved that neither command can skip these checks, and not that they pass.
-- Before `encode` saves a panel file, it decodes it. The triangles and creases have to be exactly the input's, and the copies, offsets and anchors exactly those that were chosen. Every vertex has to be within the tolerance, and every anchored one within a ten-thousandth of it. With a limit, every triangle has to be within it or too thin, by the measures that the report uses. These distances and angles are measured in floating point, so the printed tilt of a tiny triangle may be well off if it's hundreds of millions of tolerances from zero.
+### Checked on every run
+
+It's proved that neither command can skip these checks, and not that they pass.
+- Before `encode` saves a panel file, it decodes it. The triangles and creases have to be exactly the input's, and the copies, offsets and anchors exactly those that were chosen. Every vertex has to be within the tolerance, and every anchored one within a ten-thousandth of it. With a limit, every triangle has to be within it or too thin, by the measures that the report uses. These distances and angles are measured in floating point.
 - Before `decode` saves OBJ text, it reads it back, and has to get exactly the decoded vertices, triangles and creases. Any normals in the text aren't read back.
 - Each normal, once it's rounded to six decimals, has to be the rounding of a vector of length 1.
 
-**Only tested**
+### Only tested
+
 - Valid input is accepted, and the encoder reaches the tolerance, on generated tangles and on large, awkward meshes. The large ones are measured from text to text, in exact decimals.
 - A limit on tilt can be met, and creases then lose nothing. That's tried on tangles, on strips that are barely thick enough with ten layouts of creases, and on a stack of large fans. On the fender, a door, a scan and a fan, the tilts and the report are measured again in exact decimals.
 - Each vertex decodes to just where it does if the mesh is welded beforehand, with the same report on anchors, errors and tilts, and the same picture. On loose triangles a copy takes under a byte. Two files from earlier builds decode as they did.
@@ -113,10 +170,10 @@ Those proofs share some gaps:
 - A line that may hide a triangle, such as `F 1 2 3`, is refused, and a file that's wrapped or partly zeroed is read whole or not at all. So is one in which a statement has run onto a whole `v`, `f`, `l`, `vn` or `s` line, or a `vt` line of two numbers.
 - Reflections are smooth. On domes with ten layouts of creases, no vertex moves an eighth of the tolerance against its neighbors' average, even at an anchor or a rim. The worst kink between two triangles is under a fifth of plain rounding's worst. At the tip of a crease that stops in mid-panel there's a slight dimple, and the bound is two fifths. The same goes with a limit on tilt.
 - The shape matches a plain least-squares solver's, so an anchor on a surface leaves no dimple.
-- Panel files that are changed or cut short are refused, and forged ones don't crash the decoder. A small file can stand for a huge mesh, though, and the decoder doesn't limit its memory.
+- Panel files that are changed or cut short are refused, and forged ones don't crash the decoder.
 - An OBJ file that's cut in mid-line is refused or gets the warning.
 - The picture's view matches a model of its rule in exact integers. Ripples show on both of two panels that face apart, along each axis and from touching to far apart.
-- The rest of the picture, and the printed figures.
+- The rest of the picture and the printed figures are tested on examples.
 
 ## The code
 
@@ -133,3 +190,5 @@ Those proofs share some gaps:
 | geometry_promises, shading_promises | the claims about a whole mesh's creases, anchors and normals |
 | obj_meaning, piece_rules, fit_rules, geometry_rules | the terms and lemmas that claims use |
 | comparison, viewpoint, zebra, normals, winding, plain_rounding, picture | the reflection pictures. normals and winding also find the triangles that share a normal, for shading |
+
+A module's tests are beside it in a .tests file, and fixtures.tests has the meshes that they share. src/commands/ tests whole commands on a simulated machine, with a file for each subject. The scripts in test/ run the built program on large meshes, with helpers from test/support/. NOTES.md has the rules that every change has to keep.
