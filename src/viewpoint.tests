@@ -1,4 +1,3 @@
-import arrays
 import ./fixtures { leaning_doors, loose_mesh, shut_door, upright_doors }
 import ./mesh { Position }
 import ./obj
@@ -33,7 +32,8 @@ fn expect_rule(triangles: [[Point; 3]]) {
   total = max(totals[0], max(totals[1], totals[2]))
   best: Axis = if totals[2] == total { :z } else if totals[1] == total { :y } else { :x }
 
-  found = Viewpoint(loose_mesh(triangles.map(corners => arrays.map(corners, in_tenths))))
+  loose = loose_mesh(triangles.map(([a, b, c]) => [in_tenths(a), in_tenths(b), in_tenths(c)]))
+  found = Viewpoint(loose)
   if 4 * sum.sum(part => part * part) > total * total {
     expected = vec3(F64(sum[0]), F64(sum[1]), F64(sum[2])).normalize_or_zero()
     expect found is :in_front(direction) and (direction - expected).length() < 1e-9
