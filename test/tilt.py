@@ -97,7 +97,7 @@ def cones(count, blades):
 
 
 def check_cones():
-    """What the finest step loses at each hub adds up along the stack, and would tilt the slivers."""
+    """What the finest step loses at each hub adds up along the stack, and could tilt slivers."""
     report = encode(cones(30, 8100), "0.01", 1).report
     assert float(re.search(r"smooth coder (\S+) degrees", report)[1]) <= 1
 
